@@ -1,0 +1,28 @@
+# Notes
+
+## Open questions about the spec
+- **What would a rollover give at a swapped reading's visit?** Any reading below the previous one
+  unwraps to some consumption below the register's size, so all of them count. A swapped reading is
+  therefore always above the previous reading, though it may be below the true one.
+- **May the book step down after a swap?** Yes. A swapped reading can be far too high, and the next
+  visit is read correctly. "Never decrease" is taken to be about correctly read visits. The other
+  choice would leave only swaps smaller than a month's usage, and no "bad high readings".
+- **Does a stuck meter catch up?** No. Its register stands still, and later counts on from where it
+  stopped. What was used meanwhile is only in the answer key.
+- **Is a stuck run one fault, or one for each visit?** One. Its row in the key has its first and last
+  visit, and no other fault falls on any of its visits.
+- **What if a meter uses more over the span than its register holds?** It rolls over, whatever the
+  rollover rate. Each such rollover is in the key like any other.
+
+## Rules that must always hold
+1. Every injected fault is in the answer key once, with its meter, visit and kind, and the key has
+   nothing else. No visit carries two faults.
+2. Unwrapping a rolled-over reading modulo the register's size gives the true consumption, which is
+   always below that size.
+3. A swapped reading fits the register, and differs from the true one in exactly two adjacent digits.
+   It never looks like a rollover or a stuck meter.
+4. A working meter's readings never decrease except at a recorded rollover, and only a meter that's
+   recorded as stuck repeats a reading.
+5. The same seed and options give the same files, byte for byte.
+6. Usage changes smoothly from house to house and from month to month.
+7. An answer key never sits beside books from another run.
