@@ -42,7 +42,7 @@ spec fn digit(number: Int, place: Place) -> Int { number / place_value(place) % 
 
 // Whether `swapped` is `reading` with two different digits exchanged, at `place` and to its left,
 // and with the digits on either side of those unchanged.
-pub spec fn is_swap_at(swapped: Int, reading: Int, place: Int) -> Bool {
+spec fn is_swap_at(swapped: Int, reading: Int, place: Int) -> Bool {
   0 <= place <= 16
     and digit(reading, place) != digit(reading, place + 1)
     and digit(swapped, place) == digit(reading, place + 1)
@@ -51,12 +51,18 @@ pub spec fn is_swap_at(swapped: Int, reading: Int, place: Int) -> Bool {
     and swapped / place_value(place + 2) == reading / place_value(place + 2)
 }
 
+// Whether the two numbers differ in exactly two adjacent digits, which have changed places.
+pub spec fn is_swap(swapped: Int, reading: Int) -> Bool {
+  swapped != reading and any place in 0..17 { is_swap_at(swapped, reading, place) }
+}
+
 // Exchanges the digit at `place` with the one to its left. Leading zeros count as digits.
 pub fn swap_digits(reading: Reading, digits: Digits, place: Place) -> Reading {
   require reading < size(digits), place + 1 < digits
   claim result < size(digits)
   claim (result == reading) == (digit(reading, place) == digit(reading, place + 1))
   claim result == reading or is_swap_at(result, reading, place) by { cases place }
+  claim result == reading or is_swap(result, reading)
 
   unit = place_value(place)
   right = reading / unit % 10
