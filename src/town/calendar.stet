@@ -1,0 +1,62 @@
+// When the meters are read: once a month, each route on its own day.
+pub module
+
+import time
+import ./streets { Count }
+
+// These are the northern hemisphere's seasons, in whole months.
+pub table Season | first_month: time.Month {
+  spring         | 3
+  summer         | 6
+  autumn         | 9
+  winter         | 12
+}
+
+pub const visits_per_year = 12
+const visits_per_season = 3
+
+// Routes are spread over the days that every month has.
+const reading_days = 28
+
+pub type Calendar {
+  start: time.YearMonth,
+  pub readonly visit_count: Count,  // not counting the opening visit
+}
+
+// Returns none if the span, rounded up to whole years, would end after the year 9999.
+pub fn Calendar.of(first: Season, year: time.Year, seasons: Count) -> Calendar? {
+  visit_count = try seasons.checked_mul(visits_per_season)
+  calendar = Calendar { start: time.YearMonth { year, month: first.first_month }, visit_count }
+  if calendar.years() > 9999 - year { none } else { calendar }
+}
+
+// The length of the span, rounded up to whole years.
+pub fn Calendar.years(self) -> Int { @visit_count.ceil_div(visits_per_year) }
+
+// The dates of a route's visits, from the opening one. They go on past the span to the end of its
+// last whole year, so that yearly usage doesn't depend on which seasons the books cover.
+pub fn Calendar.dates(self, route: Count, route_count: Count) -> List<time.Date> {
+  require route <= route_count
+
+  day = 1 + (route - 1) * reading_days / route_count
+  List.filled_by(@years() * visits_per_year + 1, months => {
+    month = @start.plus_months(months) else panic("Calendar.of checked the last year")
+    month.first_day().with_day(day)
+  })
+}
+
+test "visits are monthly, from the start of the first season" {
+  calendar = Calendar.of(:winter, 2023, 5) else panic("that's in range")
+  expect calendar.visit_count == 15 and calendar.years() == 2
+
+  dates = calendar.dates(1, 4).map(date => "{date}")
+  expect dates.size == 25
+  expect dates[..3] == ["2023-12-01", "2024-01-01", "2024-02-01"] and dates[24] == "2025-12-01"
+  expect "{calendar.dates(4, 4)[0]}" == "2023-12-22"
+  expect "{calendar.dates(1000, 1000)[2]}" == "2024-02-28"
+}
+
+expect Calendar.of(:winter, 9998, 4)?.dates(1, 1).size == 13
+expect Calendar.of(:spring, 9998, 5) is none
+expect Calendar.of(:spring, 2025, Int.max_value()) is none
+expect Calendar.of(:spring, 2025, Int.max_value() / 3) is none
