@@ -1,0 +1,72 @@
+// Joins the layers: a town, its usage, the faults in its readings, and the files.
+import random
+import faults/inject { Rates }
+import faults/register { Digits }
+import town/calendar { Calendar }
+import town/routes { Route }
+import town/streets { Count, Streets }
+import usage/model { Model, Typical }
+import writers/output { Output }
+import writers/tables { Meter }
+
+pub data Plan {
+  seed: u64,
+  meter_count: Count,
+  route_count: Count,
+  widths: List<Digits>,  // Each meter's register is drawn from these.
+  calendar: Calendar,
+  typical: Typical,
+  rates: Rates,
+}
+
+// Whether a month's consumption is sure to be below the register's size, whatever the seed.
+pub fn is_wide_enough(digits: Digits, typical: Typical) -> Bool {
+  model.peak_factor * typical < register.size(digits)
+}
+
+// Each layer has a seed of its own, so other fault rates leave the town and its usage as they were.
+type Simulation { plan: Plan, streets: Streets, usage: Model, fault_seed: u64 }
+
+fn Simulation.new(plan: Plan) -> Simulation {
+  var seeds = random.new(plan.seed)
+  town_seed = seeds.next()
+  usage_seed = seeds.next()
+  Simulation {
+    plan,
+    streets: Streets.new(town_seed),
+    usage: Model.new(usage_seed, plan.typical),
+    fault_seed: seeds.next(),
+  }
+}
+
+fn Simulation.meter(self, route: Route, stop: Size) -> Meter {
+  number = route.first_meter + stop
+  home = @streets.centre(route.lots[stop])
+  dates = @plan.calendar.dates(route.number, @plan.route_count)
+  consumption = @usage.consumption(number, home, dates)
+
+  var rng = random.stream(@fault_seed, number)
+  digits = rng.choice(@plan.widths) else panic("a plan has a register width")
+  visit_count = @plan.calendar.visit_count
+  Meter {
+    number,
+    route: route.number,
+    home,
+    dates: copy dates[..visit_count + 1],
+    history: inject.inject(edit rng, digits, consumption[..visit_count], @plan.rates),
+  }
+}
+
+// Writes the books a meter at a time, so that a large town's readings needn't fit in memory.
+pub fn write_town(plan: Plan, out: Output) {
+  require plan.widths.size > 0, plan.widths.all(digits => is_wide_enough(digits, plan.typical))
+
+  simulation = Simulation.new(plan)
+  lots = simulation.streets.lots(plan.meter_count)
+  for route in routes.divide(simulation.streets, lots, plan.route_count) {
+    out.save_book(route.number, plan.route_count, add => {
+      add(tables.book_header)
+      for stop in 0..route.lots.size { add(tables.book_rows(simulation.meter(route, stop))) }
+    })
+  }
+}
