@@ -1,5 +1,7 @@
 // Joins the layers: a town, its usage, the faults in its readings, and the files.
 import random
+import faults/answers
+import faults/history { Kind }
 import faults/inject { Rates }
 import faults/register { Digits }
 import town/calendar { Calendar }
@@ -58,15 +60,27 @@ fn Simulation.meter(self, route: Route, stop: Size) -> Meter {
 }
 
 // Writes the books a meter at a time, so that a large town's readings needn't fit in memory.
-pub fn write_town(plan: Plan, out: Output) {
+// Returns the kind of each fault in the key.
+pub fn write_town(plan: Plan, out: Output) -> List<Kind> {
   require plan.widths.size > 0, plan.widths.all(digits => is_wide_enough(digits, plan.typical))
 
   simulation = Simulation.new(plan)
   lots = simulation.streets.lots(plan.meter_count)
+  var key: Text = tables.key_header, kinds = List<Kind>()
   for route in routes.divide(simulation.streets, lots, plan.route_count) {
     out.save_book(route.number, plan.route_count, add => {
       add(tables.book_header)
-      for stop in 0..route.lots.size { add(tables.book_rows(simulation.meter(route, stop))) }
+      for stop in 0..route.lots.size {
+        meter = simulation.meter(route, stop)
+        add(tables.book_rows(meter))
+        for fault in answers.list_faults(meter.history) {
+          key.add(tables.key_row(meter, fault))
+          kinds.push(fault.kind)
+        }
+      }
     })
   }
+
+  out.save_key(key)
+  kinds
 }

@@ -1,6 +1,7 @@
 import cli
 import io
 import time
+import faults/history { Kind }
 import faults/inject { Rate, Rates }
 import faults/register { Digits }
 import town/calendar { Calendar, Season }
@@ -9,7 +10,7 @@ import usage/model { Typical }
 import writers/output { Output }
 import ./generate { Plan }
 
-// Writes a made-up town's meter-reading books into FOLDER, with known faults in them.
+// Writes a made-up town's meter-reading books into FOLDER, with an answer key to their faults.
 data Options {
   folder: cli.File,
   seed: u64 = 1,               // the same seed gives the same files
@@ -59,12 +60,22 @@ fn Options.plan(self) -> Plan {
   }
 }
 
+fn summary(plan: Plan, faults: [Kind]) -> Text {
+  meters = plan.meter_count.with_noun("meter", "meters")
+  routes = plan.route_count.with_noun("route", "routes")
+  rollovers = faults.count(kind => kind == :rollover).with_noun("rollover", "rollovers")
+  swaps = faults.count(kind => kind == :swap).with_noun("swap", "swaps")
+  stuck = faults.count(kind => kind == :stuck).with_noun("stuck meter", "stuck meters")
+  "{meters} on {routes}, each read {plan.calendar.visit_count + 1} times: {rollovers}, {swaps}, {stuck}"
+}
+
 fn main() -> u8 {
   options = cli.read<Options>("meterbooks") catch e { return cli.report(e) }
   plan = options.plan() catch e { return cli.report(e) }
-  generate.write_town(plan, Output.open(options.folder.path())) catch e {
+  faults = generate.write_town(plan, Output.open(options.folder.path())) catch e {
     return io.report(1, "meterbooks: {e}")
   }
 
+  Console.print(summary(plan, faults))
   0
 }

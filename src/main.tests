@@ -1,5 +1,6 @@
 // These tests run the real main on a simulated machine.
 import server/scenarios { CommandResult, read_file, run_command }
+import ./audit
 
 fn with_tool(scene: fn()) {
   scenarios.run(main, autostart: false, files: [("notes", "mine")], scene)
@@ -54,5 +55,47 @@ test "a folder that can't be made is reported" with scenarios {
     outcome = run_command("notes")
     expect outcome.exit_code == 1 and outcome.stderr.starts_with("meterbooks: ")
     expect saved("notes") == "mine"
+  })
+}
+
+fn books_in(folder: Str, route_count: Int) -> List<Text> {
+  List.filled_by(route_count, at => saved("{folder}/route-{(at + 1).zero_pad(2)}.csv"))
+}
+
+// From the ordinary to the most crowded, where narrow registers roll over every few visits.
+table Town        | options: Str {
+  ordinary        | ""
+  crowded         | "--rollover-rate 1 --swap-rate 1 --stuck-rate 1"
+  narrowest       | "--digits 2 --usage 24 --swap-rate 0.5 --stuck-rate 0.5"
+  frugal          | "--digits 2 --digits 3 --usage 1 --rollover-rate 0.5 --swap-rate 0.5 --stuck-rate 0.5"
+  narrow_and_long | "--digits 3 --usage 249 --seasons 21 --swap-rate 0.3 --stuck-rate 1"
+  widest          | "--digits 18 --usage 1000000000000 --rollover-rate 1 --swap-rate 0.3"
+  shortest        | "--seasons 1 --rollover-rate 1 --swap-rate 1 --stuck-rate 0.5"
+}
+
+test "the key explains the books exactly" (seed: u64, town: Town) with scenarios {
+  with_tool(() => {
+    run_ok("out --seed {seed} --meters 30 --routes 3 {town.options}")
+    audit.check_files(books_in("out", 3), saved("out/answer-key.csv"))
+  })
+}
+
+test "the summary counts what's in the key" with scenarios {
+  with_tool(() => {
+    outcome = run_command("out --meters 200")
+    key = saved("out/answer-key.csv")
+    counts = "{key.count(",rollover,")} rollovers, {key.count(",swap,")} swaps, {key.count(",stuck,")} stuck meters"
+    expect outcome
+      == CommandResult { stdout: "200 meters on 6 routes, each read 25 times: {counts}\n" }
+  })
+}
+
+test "the key has the consumption that the same town shows without faults" with scenarios {
+  with_tool(() => {
+    town = "--meters 40 --routes 1 --digits 5"
+    run_ok("sound {town} --rollover-rate 0 --swap-rate 0 --stuck-rate 0")
+    run_ok("faulty {town} --rollover-rate 1 --swap-rate 0.1 --stuck-rate 1")
+    expect saved("sound/answer-key.csv").lines().size == 1
+    audit.check_consumption(saved("sound/route-01.csv"), saved("faulty/answer-key.csv"))
   })
 }

@@ -4,6 +4,8 @@ pub module
 import io
 import town/streets { Count }
 
+const key_name = "answer-key.csv"
+
 pub type Output { folder: Path }
 
 pub fn Output.open(folder: Path) -> Output {
@@ -19,6 +21,8 @@ pub fn Output.save_book(
 ) {
   io.save_with("{@folder}/{book_name(route, route_count)}", add => fill(add))
 }
+
+pub fn Output.save_key(self, key: Str) { io.save("{@folder}/{key_name}", key) }
 
 // The numbers are padded so that the books sort in order.
 fn book_name(route: Count, route_count: Count) -> Text {

@@ -3,6 +3,7 @@ pub module
 
 import csv
 import time
+import faults/answers { Fault }
 import faults/history { History }
 import town/streets { Count, Point }
 
@@ -36,6 +37,31 @@ pub fn book_rows(meter: Meter) -> Text {
     ])
   }
 
+  writer.take_text()
+}
+
+pub const key_header =
+  "route,meter,visit,last_visit,kind,date,book_reading,true_reading,true_consumption\n"
+
+// The date and readings are those of the fault's first visit. The consumption covers all its
+// visits.
+pub fn key_row(meter: Meter, fault: Fault) -> Text {
+  digits = meter.history.digits
+  visits = meter.history.visits[fault.first..fault.last + 1]
+  consumption = visits.sum(visit => Int(visit.consumption))
+
+  var writer = csv.Writer.for_programs(',', line_ending: :lf)
+  writer.write_row([
+    "{meter.route}",
+    "{meter.number}",
+    "{fault.first}",
+    "{fault.last}",
+    fault.kind.name,
+    "{meter.dates[fault.first]}",
+    visits[0].written.zero_pad(digits),
+    visits[0].shown.zero_pad(digits),
+    "{consumption}",
+  ])
   writer.take_text()
 }
 

@@ -1,3 +1,5 @@
+import faults/answers
+
 // It sticks, rolls over and has a swap, in that order.
 fn unlucky_meter() -> Meter {
   var meter = History.new(4, 9950)
@@ -19,3 +21,12 @@ expect book_rows(unlucky_meter()) == """
   17,0,81,4,6,2025-07-05,0219
 
   """
+
+test "the key gives what really happened at each fault" {
+  meter = unlucky_meter()
+  expect answers.list_faults(meter.history).map(fault => key_row(meter, fault)) == [
+    "2,17,1,3,stuck,2025-02-05,9950,9950,60\n",
+    "2,17,4,4,rollover,2025-05-05,0010,0010,60\n",
+    "2,17,6,6,swap,2025-07-05,0219,0129,19\n",
+  ]
+}
