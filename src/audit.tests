@@ -94,7 +94,7 @@ fn is_adjacent_swap(a: Str, b: Str) -> Bool {
   right == left + 1 and a[left] == b[right] and a[right] == b[left]
 }
 
-fn number(reading: Str) -> Int {
+pub fn number(reading: Str) -> Int {
   reading.parse_digits(10) else panic("a reading is all digits")
 }
 

@@ -8,6 +8,7 @@ import town/calendar { Calendar }
 import town/routes { Route }
 import town/streets { Count, Streets }
 import usage/model { Model, Typical }
+import writers/map
 import writers/output { Output }
 import writers/tables { Meter }
 
@@ -55,7 +56,9 @@ fn Simulation.meter(self, route: Route, stop: Size) -> Meter {
     route: route.number,
     home,
     dates: copy dates[..visit_count + 1],
+    // allow(slow-guard): checking that each amount fits costs far less than writing it.
     history: inject.inject(edit rng, digits, consumption[..visit_count], @plan.rates),
+    yearly_usage: consumption.sum() / @plan.calendar.years(),
   }
 }
 
@@ -66,13 +69,16 @@ pub fn write_town(plan: Plan, out: Output) -> List<Kind> {
 
   simulation = Simulation.new(plan)
   lots = simulation.streets.lots(plan.meter_count)
-  var key: Text = tables.key_header, kinds = List<Kind>()
-  for route in routes.divide(simulation.streets, lots, plan.route_count) {
+  all_routes = routes.divide(simulation.streets, lots, plan.route_count)
+
+  var key: Text = tables.key_header, kinds = List<Kind>(), yearly = List<Int>()
+  for route in all_routes {
     out.save_book(route.number, plan.route_count, add => {
       add(tables.book_header)
       for stop in 0..route.lots.size {
         meter = simulation.meter(route, stop)
         add(tables.book_rows(meter))
+        yearly.push(meter.yearly_usage)
         for fault in answers.list_faults(meter.history) {
           key.add(tables.key_row(meter, fault))
           kinds.push(fault.kind)
@@ -81,6 +87,7 @@ pub fn write_town(plan: Plan, out: Output) -> List<Kind> {
     })
   }
 
+  out.save_map(map.draw(simulation.streets, all_routes, yearly))
   out.save_key(key)
   kinds
 }

@@ -10,7 +10,7 @@ import usage/model { Typical }
 import writers/output { Output }
 import ./generate { Plan }
 
-// Writes a made-up town's meter-reading books into FOLDER, with an answer key to their faults.
+// Writes a made-up town's meter-reading books into FOLDER, with a map and an answer key.
 data Options {
   folder: cli.File,
   seed: u64 = 1,               // the same seed gives the same files

@@ -1,4 +1,5 @@
 // These tests run the real main on a simulated machine.
+import csv
 import server/scenarios { CommandResult, read_file, run_command }
 import ./audit
 
@@ -97,5 +98,23 @@ test "the key has the consumption that the same town shows without faults" with 
     run_ok("faulty {town} --rollover-rate 1 --swap-rate 0.1 --stuck-rate 1")
     expect saved("sound/answer-key.csv").lines().size == 1
     audit.check_consumption(saved("sound/route-01.csv"), saved("faulty/answer-key.csv"))
+  })
+}
+
+test "the map has what a meter's book adds up to in a year" with scenarios {
+  with_tool(() => {
+    town = "--meters 9 --routes 2 --digits 6 --rollover-rate 0 --swap-rate 0 --stuck-rate 0"
+    run_ok("two-years {town} --seasons 8")
+    map = saved("two-years/map.svg")
+    for at, book in books_in("two-years", 2) {
+      for rows in csv.decode<audit.BookRow>(book, ',').chunks(25) {
+        yearly = (audit.number(rows[24].reading) - audit.number(rows[0].reading)) / 2
+        expect map.contains("Meter {rows[0].meter}, route {at + 1}: {yearly} a year")
+      }
+    }
+
+    // Part of a year is rounded up, so the extra season doesn't weigh more than the others.
+    run_ok("five-seasons {town} --seasons 5")
+    expect saved("five-seasons/map.svg") == map
   })
 }

@@ -95,6 +95,13 @@ pub fn Streets.point_in(self, lot: Lot, across: F64, up: F64) -> Point {
 
 pub fn Streets.centre(self, lot: Lot) -> Point { @point_in(lot, 0.5, 0.5) }
 
+// Where the lots around this one's south-west corner meet, if each has its half of the street.
+pub fn Streets.junction(self, column: Int, row: Int) -> Point {
+  across = if column.floor_mod(block_columns) == 0 { -street_width / 2.0 / lot_width } else { 0.0 }
+  up = if row.floor_mod(block_rows) == 0 { -street_width / 2.0 / lot_depth } else { 0.0 }
+  @point_in(Lot { column, row }, across, up)
+}
+
 // Takes a point of the straight grid, whose origin is a corner of the central block.
 fn Streets.bent(self, x: F64, y: F64) -> Point {
   Point {

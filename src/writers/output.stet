@@ -4,6 +4,7 @@ pub module
 import io
 import town/streets { Count }
 
+const map_name = "map.svg"
 const key_name = "answer-key.csv"
 
 pub type Output { folder: Path }
@@ -21,6 +22,8 @@ pub fn Output.save_book(
 ) {
   io.save_with("{@folder}/{book_name(route, route_count)}", add => fill(add))
 }
+
+pub fn Output.save_map(self, map: Str) { io.save("{@folder}/{map_name}", map) }
 
 pub fn Output.save_key(self, key: Str) { io.save("{@folder}/{key_name}", key) }
 

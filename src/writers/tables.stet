@@ -14,6 +14,7 @@ pub data Meter {
   home: Point,
   dates: List<time.Date>,  // one for each visit
   history: History,
+  yearly_usage: Int,
 }
 
 pub const book_header = "meter,east_m,north_m,digits,visit,date,reading\n"

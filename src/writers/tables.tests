@@ -8,7 +8,14 @@ fn unlucky_meter() -> Meter {
   expect meter.try_swap(6, 1)
 
   dates = List.filled_by(7, at => time.Date.of(2025, at + 1, 5) else panic("that's a date"))
-  Meter { number: 17, route: 2, home: Point { east: -0.2, north: 80.6 }, dates, history: meter }
+  Meter {
+    number: 17,
+    route: 2,
+    home: Point { east: -0.2, north: 80.6 },
+    dates,
+    history: meter,
+    yearly_usage: 480,
+  }
 }
 
 expect book_rows(unlucky_meter()) == """
