@@ -64,7 +64,7 @@ fn Simulation.meter(self, route: Route, stop: Size) -> Meter {
 
 // Writes the books a meter at a time, so that a large town's readings needn't fit in memory.
 // Returns the kind of each fault in the key.
-pub fn write_town(plan: Plan, out: Output) -> List<Kind> {
+pub fn write_town(plan: Plan, take out: Output) -> List<Kind> {
   require plan.widths.size > 0, plan.widths.all(digits => is_wide_enough(digits, plan.typical))
 
   simulation = Simulation.new(plan)
@@ -88,6 +88,6 @@ pub fn write_town(plan: Plan, out: Output) -> List<Kind> {
   }
 
   out.save_map(map.draw(simulation.streets, all_routes, yearly))
-  out.save_key(key)
+  out.finish_with_key(key)
   kinds
 }

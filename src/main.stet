@@ -7,7 +7,7 @@ import faults/register { Digits }
 import town/calendar { Calendar, Season }
 import town/streets { Count }
 import usage/model { Typical }
-import writers/output { Output }
+import writers/output { Occupied, Output }
 import ./generate { Plan }
 
 // Writes a made-up town's meter-reading books into FOLDER, with a map and an answer key.
@@ -24,6 +24,7 @@ data Options {
   rollover_rate: Rate = 0.05,  // the share of meters that roll over
   swap_rate: Rate = 0.005,     // the share of readings with two digits swapped
   stuck_rate: Rate = 0.03,     // the share of meters that stick for 3 to 6 visits
+  replace: Bool,               // replace the files of an earlier run in FOLDER
 } where routes <= meters, "--routes is more than --meters, and each route needs a meter"
 
 Options is cli.Cli {
@@ -72,8 +73,14 @@ fn summary(plan: Plan, faults: [Kind]) -> Text {
 fn main() -> u8 {
   options = cli.read<Options>("meterbooks") catch e { return cli.report(e) }
   plan = options.plan() catch e { return cli.report(e) }
-  faults = generate.write_town(plan, Output.open(options.folder.path())) catch e {
-    return io.report(1, "meterbooks: {e}")
+  faults = generate.write_town(plan, Output.open(options.folder.path(), options.replace)) catch e {
+    return match e {
+      Occupied(occupied) => io.report(
+        1,
+        "meterbooks: the folder already has {occupied.name}: choose another, or pass --replace",
+      )
+      io.Error(reason) => io.report(1, "meterbooks: {reason}")
+    }
   }
 
   Console.print(summary(plan, faults))

@@ -1,6 +1,6 @@
 // These tests run the real main on a simulated machine.
 import csv
-import server/scenarios { CommandResult, read_file, run_command }
+import server/scenarios { CommandResult, check_concurrent, read_file, run_command, write_file }
 import ./audit
 
 fn with_tool(scene: fn()) {
@@ -116,5 +116,53 @@ test "the map has what a meter's book adds up to in a year" with scenarios {
     // Part of a year is rounded up, so the extra season doesn't weigh more than the others.
     run_ok("five-seasons {town} --seasons 5")
     expect saved("five-seasons/map.svg") == map
+  })
+}
+
+// Every file that a run of up to three routes might leave.
+fn files_in(folder: Str) -> List<Text?> {
+  names = ["answer-key.csv", "map.svg", "route-01.csv", "route-02.csv", "route-03.csv"]
+  names.map(name => read_file("{folder}/{name}"))
+}
+
+const old_town = "--meters 6 --routes 3 --seasons 1 --swap-rate 0.5 --seed 1"
+const new_town = "--meters 4 --routes 2 --seasons 1 --swap-rate 0.5 --seed 2"
+
+test "an earlier run is only replaced on request, and then wholly" with scenarios {
+  with_tool(() => {
+    run_ok("fresh {new_town}")
+    run_ok("out {old_town}")
+    write_file("out/route-plan.csv", "mine")
+    before = files_in("out")
+
+    expect run_command("out {new_town}") == CommandResult {
+      exit_code: 1,
+      stderr: "meterbooks: the folder already has answer-key.csv: choose another, or pass --replace\n",
+    }
+
+    expect files_in("out") == before
+
+    run_ok("out {new_town} --replace")
+    expect files_in("out") == files_in("fresh")
+    expect saved("out/route-plan.csv") == "mine"
+  })
+}
+
+test "two runs at once act as if one ran after the other" with scenarios {
+  flag = each("", " --replace")
+  with_tool(() => check_concurrent("out {old_town}{flag}", "out {new_town}{flag}"))
+}
+
+test "whatever fails, a key is only beside the whole of its own run" with scenarios {
+  with_tool(() => {
+    run_ok("fresh {new_town}")
+    run_ok("out {old_town}")
+    before = files_in("out")
+    simulate(() => { _ = run_command("out {new_town} --replace") })
+
+    after = files_in("out")
+    expect read_file("out/answer-key.csv") is none or after == before or after == files_in("fresh")
+    run_ok("out {new_town} --replace")
+    expect files_in("out") == files_in("fresh")
   })
 }

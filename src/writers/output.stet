@@ -7,11 +7,34 @@ import town/streets { Count }
 const map_name = "map.svg"
 const key_name = "answer-key.csv"
 
-pub type Output { folder: Path }
+// Another run waits for the lock, so that two towns' files aren't mixed.
+pub type Output { folder: Path, lock: io.Lock }
 
-pub fn Output.open(folder: Path) -> Output {
+// The folder has a file with one of the names that a run writes.
+pub data Occupied { name: Text }
+
+// Clears away an earlier run if `replace` is set. Other files are left alone.
+pub fn Output.open(folder: Path, replace: Bool) -> Output {
+  claim if not replace { io.remove never called }
+
   io.make_folders(folder)
-  Output { folder }
+  lock = io.lock("{folder}/")
+  earlier = io.list_names(folder).filter(name => is_output_name(name))
+  if earlier.first() is some(name) {
+    if not replace { fail Occupied { name } }
+
+    // The key goes first and is saved last, so it's only ever beside the whole of its own run.
+    io.remove("{folder}/{key_name}")
+    for stale in earlier { io.remove("{folder}/{stale}") }
+  }
+
+  Output { folder, lock }
+}
+
+fn is_output_name(name: Str) -> Bool {
+  if name == key_name or name == map_name { return true }
+  number = name.strip_prefix("route-")?.strip_suffix(".csv") else return false
+  number.size >= 2 and number.bytes.all(byte => byte.is_digit())
 }
 
 pub fn Output.save_book(
@@ -25,7 +48,8 @@ pub fn Output.save_book(
 
 pub fn Output.save_map(self, map: Str) { io.save("{@folder}/{map_name}", map) }
 
-pub fn Output.save_key(self, key: Str) { io.save("{@folder}/{key_name}", key) }
+// The key comes last, so this ends the run.
+pub fn Output.finish_with_key(take self, key: Str) { io.save("{@folder}/{key_name}", key) }
 
 // The numbers are padded so that the books sort in order.
 fn book_name(route: Count, route_count: Count) -> Text {
@@ -34,3 +58,5 @@ fn book_name(route: Count, route_count: Count) -> Text {
 
 expect book_name(3, 6) == "route-03.csv"
 expect book_name(3, 100) == "route-003.csv"
+expect is_output_name(book_name(each(1, 10, 1000), 1000))
+expect not is_output_name(each("route-.csv", "route-1.csv", "route-north.csv", "route-01.csv.bak"))
