@@ -5,3 +5,13 @@ set -eu
 "$PROGRAM" --help | grep -q usage
 "$PROGRAM" town
 test "$(cat town/route-0[1-6].csv | wc -l)" -eq $((6 + 1200 * 25))
+
+# The same seed gives the same bytes, and another seed changes every file.
+"$PROGRAM" again
+diff -r town again
+"$PROGRAM" other --seed 2
+test "$(diff -rq town other | wc -l)" -eq 8
+
+# Testers keep seeds in place of files, so a change to this sum changes their test data too.
+sum=$(cat town/answer-key.csv town/map.svg town/route-0[1-6].csv | cksum)
+test "$sum" = "2886521147 1228165" || { echo "the default town has changed: $sum"; exit 1; }
