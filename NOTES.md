@@ -26,3 +26,20 @@
 5. The same seed and options give the same files, byte for byte.
 6. Usage changes smoothly from house to house and from month to month.
 7. An answer key never sits beside books from another run.
+
+## Other rules
+- The opening reading never has a fault.
+- The visits on both sides of a swap have no fault. A swap with no room moves to a later visit of its
+  meter, or is dropped if there's none, so high swap rates fall short: at most every other reading.
+- Leading zeros are digits, and can be swapped. A swap of the last two digits can be as small as 9
+  units, which a validator may be unable to tell from real usage.
+- A meter that's stuck for the whole span doesn't roll over, whatever the rate.
+- Changing the fault rates or register widths leaves the town and its true usage as they were.
+- Seasons are the northern hemisphere's, and begin in March, June, September and December. Most
+  neighbourhoods peak in summer, and a few peak mildly in winter.
+- Each route is read on its own day of the month, from the 1st to the 28th, even at a weekend.
+- The map's yearly usage is the mean over the span, which is extended to whole years. That extended
+  span has to end by the year 9999.
+- `--usage` is at most 10^12.
+- `--replace` removes answer-key.csv, map.svg and each route-NN.csv, and nothing else. The key is
+  removed first and written last, so a folder without one holds an unfinished run.
