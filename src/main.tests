@@ -1,7 +1,9 @@
 // These tests run the real main on a simulated machine.
 import csv
 import server/scenarios { CommandResult, check_concurrent, read_file, run_command, write_file }
+import usage/model { Typical }
 import ./audit
+import ./survey { House }
 
 fn with_tool(scene: fn()) {
   scenarios.run(main, autostart: false, files: [("notes", "mine")], scene)
@@ -79,6 +81,75 @@ test "the key explains the books exactly" (seed: u64, town: Town) with scenarios
     run_ok("out --seed {seed} --meters 30 --routes 3 {town.options}")
     audit.check_files(books_in("out", 3), saved("out/answer-key.csv"))
   })
+}
+
+const no_faults = "--rollover-rate 0 --swap-rate 0 --stuck-rate 0"
+
+fn houses_in(folder: Str, route_count: Int) -> List<House> {
+  survey.houses(books_in(folder, route_count), saved("{folder}/answer-key.csv"))
+}
+
+table Mix | options: Str             | widths: List<Int> {
+  unnamed | ""                       | [4, 5, 6]
+  single  | "--digits 7"             | [7]
+  pair    | "--digits 18 --digits 3" | [3, 18]
+  several | "--digits 5 --digits 12 --digits 4 --digits 9" | [4, 5, 9, 12]
+}
+
+test "the books have each width that was named, about equally, and no other" with scenarios {
+  mix = each(Mix.all)
+  with_tool(() => {
+    run_ok("out --meters 300 --routes 1 --seasons 1 {mix.options}")
+    counts = survey.count_widths(saved("out/route-01.csv"))
+    expect counts.keys().sorted() == mix.widths
+    for _, count in counts { expect (count - 300 / mix.widths.size).abs() <= 25 }
+  })
+}
+
+test "a typical house uses about --usage in a month" with scenarios {
+  typical = each(20, 120, 5000, 1_000_000_000_000)
+  with_tool(() => {
+    // A small town lies in one neighbourhood, which may be thrifty or not, so this takes several.
+    var yearly = List<Int>()
+    for seed in 1..=12 {
+      run_ok(
+        "{seed} --seed {seed} --meters 50 --routes 1 --seasons 4 --digits 14 --usage {typical} {no_faults}"
+      )
+      yearly += houses_in("{seed}", 1).map(house => house.months.sum())
+    }
+
+    expect 0.85 < F64(yearly.sorted()[300]) / F64(12 * typical) < 1.15
+  })
+}
+
+test "every month is in proportion to --usage" (seed: u64, typical: Typical) with scenarios {
+  with_tool(() => {
+    town = "--seed {seed} --meters 4 --routes 1 --seasons 4 --digits 14 {no_faults}"
+    run_ok("most {town} --usage 1000000000000")
+    run_ok("less {town} --usage {typical}")
+    most = houses_in("most", 1).flat_map(house => house.months)
+    less = houses_in("less", 1).flat_map(house => house.months)
+    expect most.size == 48 and less.size == 48
+
+    // Both runs round to whole units.
+    for at, amount in less {
+      expect (F64(amount) - F64(most[at]) * F64(typical) / 1e12).abs() < 1.01
+    }
+  })
+}
+
+test "each rate sets its own kind of fault, and no other" with scenarios {
+  with_tool(
+    () => for (kind, rates, expected) in [
+      ("rollover", "--rollover-rate 0.25 --swap-rate 0 --stuck-rate 0", 100),
+      ("swap", "--rollover-rate 0 --swap-rate 0.05 --stuck-rate 0", 120),
+      ("stuck", "--rollover-rate 0 --swap-rate 0 --stuck-rate 0.5", 200),
+    ] {
+      run_ok("{kind} --meters 400 --routes 1 --seasons 2 {rates}")
+      entries = csv.decode<audit.KeyRow>(saved("{kind}/answer-key.csv"), ',')
+      expect entries.all(entry => entry.kind == kind) and (entries.size - expected).abs() <= 25
+    }
+  )
 }
 
 test "the summary counts what's in the key" with scenarios {
