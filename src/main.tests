@@ -172,6 +172,37 @@ test "the key has the consumption that the same town shows without faults" with 
   })
 }
 
+// Runs a town with no faults, and again with these options, which mustn't change what it uses.
+fn check_town_is_kept(seed: u64, options: Str) {
+  town = "--seed {seed} --meters 8 --routes 2 --seasons 5 --usage 20"
+  run_ok("sound {town} --digits 5 {no_faults}")
+  run_ok("other {town} {options}")
+  survey.check_same_town(
+    houses_in("sound", 2),
+    houses_in("other", 2),
+    saved("other/answer-key.csv"),
+  )
+  expect saved("other/map.svg") == saved("sound/map.svg")
+}
+
+test "no register width changes the town or its usage" with scenarios {
+  digits = each(2..=18)
+  with_tool(() => check_town_is_kept(1, "--digits {digits} --swap-rate 0.1 --stuck-rate 0.5"))
+}
+
+type Widths = List<Digits> where it.size <= 4
+
+test "no mix of widths and rates changes the town or its usage" (
+  seed: u64,
+  widths: Widths,
+  rates: Rates,
+) with scenarios {
+  mix = widths.map(digits => " --digits {digits}").join("")
+  options =
+    "--rollover-rate {rates.rollover} --swap-rate {rates.swap} --stuck-rate {rates.stuck}{mix}"
+  with_tool(() => check_town_is_kept(seed, options))
+}
+
 test "the map has what a meter's book adds up to in a year" with scenarios {
   with_tool(() => {
     town = "--meters 9 --routes 2 --digits 6 --rollover-rate 0 --swap-rate 0 --stuck-rate 0"

@@ -52,3 +52,21 @@ pub fn count_widths(book: Str) -> Map<Int, Int> {
 
   counts
 }
+
+// Expects the same houses as in a town with no faults, and the same usage in every month. A stuck
+// register counts nothing, so for its months the key has to have what was used.
+pub fn check_same_town(sound: [House], other: [House], other_key: Str) {
+  entries = csv.decode<KeyRow>(other_key, ',')
+  expect other.size == sound.size
+  for at, house in sound {
+    var counted = copy house.months
+    for entry in entries.filter(entry => entry.meter == house.meter) {
+      expect entry.true_consumption == house.months[entry.visit - 1..entry.last_visit].sum()
+      if entry.kind == "stuck" {
+        for visit in entry.visit..=entry.last_visit { counted[visit - 1] = 0 }
+      }
+    }
+
+    expect other[at] == House { ..house, months: counted }
+  }
+}
