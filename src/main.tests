@@ -221,6 +221,25 @@ test "the map has what a meter's book adds up to in a year" with scenarios {
   })
 }
 
+test "in the books, usage is smooth across the town and through the seasons" with scenarios {
+  (seed, start) = each((1, "spring"), (2, "autumn"), (3, "winter"))
+  with_tool(() => {
+    run_ok("out --seed {seed} --start {start} --seasons 4 --usage 1000 --digits 6 {no_faults}")
+    town = houses_in("out", 6)
+    survey.check_smooth_in_space(town)
+    survey.check_smooth_in_time(town)
+  })
+}
+
+type SmallTown = Int where 3 <= it <= 100
+
+test "each meter is on the map where its book says" (seed: u64, meters: SmallTown) with scenarios {
+  with_tool(() => {
+    run_ok("out --seed {seed} --meters {meters} --routes 3 --seasons 1")
+    survey.check_positions(houses_in("out", 3), saved("out/map.svg"))
+  })
+}
+
 // Every file that a run of up to three routes might leave.
 fn files_in(folder: Str) -> List<Text?> {
   names = ["answer-key.csv", "map.svg", "route-01.csv", "route-02.csv", "route-03.csv"]

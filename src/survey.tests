@@ -1,5 +1,6 @@
 // Reads a town back from its files, as a tester would. It calls none of the program's code.
 import csv
+import time
 import ./audit { KeyRow, number }
 
 data Row { meter: Int, east_m: Int, north_m: Int, digits: Int, date: Text, reading: Text }
@@ -69,4 +70,97 @@ pub fn check_same_town(sound: [House], other: [House], other_key: Str) {
 
     expect other[at] == House { ..house, months: counted }
   }
+}
+
+fn ratio(a: F64, b: F64) -> F64 { max(a, b) / min(a, b) }
+
+fn metres_between(a: House, b: House) -> F64 {
+  F64((a.east - b.east).pow(2) + (a.north - b.north).pow(2)).sqrt()
+}
+
+// Judges a year's books by the positions that they give, whichever routes the houses are on.
+pub fn check_smooth_in_space(town: [House]) {
+  yearly = town.map(house => F64(house.months.sum()))
+  var near = List<F64>(), far = List<F64>()
+  for a in 0..town.size {
+    for b in 0..a {
+      metres = metres_between(town[a], town[b])
+      expect metres > 10.0
+      if metres > 400.0 { far.push(ratio(yearly[a], yearly[b])) }
+      if metres > 45.0 { continue }
+
+      // Neighbours use about as much as each other.
+      near.push(ratio(yearly[a], yearly[b]))
+      expect ratio(yearly[a], yearly[b]) < 1.5
+
+      // They also rise and fall together. Two routes' months can start weeks apart, so only those
+      // of one route can be compared.
+      if town[a].dates != town[b].dates { continue }
+      for at, amount in town[a].months {
+        expect ratio(F64(amount) / yearly[a], F64(town[b].months[at]) / yearly[b]) < 1.25
+      }
+    }
+  }
+
+  expect near.size > 2 * town.size and near.sum() / F64(near.size) < 1.1
+  expect far.sum() / F64(far.size) > 1.3
+}
+
+// Goes by the dates in the books, which have to cover whole years. It compares usage by the day,
+// since March is a tenth longer than February.
+pub fn check_smooth_in_time(town: [House]) {
+  var steps = List<F64>(), summer = 0.0, winter = 0.0
+  for house in town {
+    dates = house.dates.map(text => time.Date.parse(text) else panic("that's a date"))
+    daily = List.filled_by(house.months.size, at => {
+      F64(house.months[at]) / F64(time.days_between(dates[at], dates[at + 1]))
+    })
+
+    for at, amount in daily {
+      if at > 0 { steps.push(ratio(daily[at - 1], amount)) }
+      if dates[at].month is 6 | 7 { summer += amount }
+      if dates[at].month is 12 | 1 { winter += amount }
+    }
+  }
+
+  expect steps.all(step => step < 1.6) and steps.sum() / F64(steps.size) < 1.13
+  expect summer > 1.25 * winter
+}
+
+fn between(text: Str, opening: Str, closing: Str) -> Str {
+  (_, some(rest)) = text.cut_text(opening) else panic("the map has no {opening}")
+  rest.cut_text(closing).0
+}
+
+fn float(text: Str) -> F64 { text.to_float() else panic("that's a number") }
+
+// The middle of each meter's lot, in pixels.
+fn lots_on(map: Str) -> Map<Int, (F64, F64)> {
+  var lots = Map<Int, (F64, F64)>()
+  for line in map.lines().filter(line => line.starts_with("<polygon")) {
+    corners = between(line, `points="`, `"`).words().map(pair => pair.split(',').map(float))
+    lots[number(between(line, "Meter ", ","))] =
+      (corners.sum(corner => corner[0]) / 4.0, corners.sum(corner => corner[1]) / 4.0)
+  }
+
+  lots
+}
+
+// Measures the map with its own scale bar. North is up, and the books round to whole metres.
+pub fn check_positions(town: [House], map: Str) {
+  bar = map.cut_text("v8h-").1 else panic("the map has a scale bar")
+  pixels_per_metre = float(bar.cut('v').0) / float(between(bar, `"end">`, " m").replace(",", ""))
+
+  lots = lots_on(map)
+  expect lots.size == town.size
+  (first_x, first_y) = lots[town[0].meter]
+  for house in town {
+    (x, y) = lots[house.meter]
+    expect ((x - first_x) / pixels_per_metre - F64(house.east - town[0].east)).abs() < 1.2
+    expect ((first_y - y) / pixels_per_metre - F64(house.north - town[0].north)).abs() < 1.2
+  }
+
+  // Positions are from the town's centre, so a house is within half a block of it, give or take
+  // the bend in the streets.
+  expect town.any(house => house.east.abs() <= 66 + 45 and house.north.abs() <= 34 + 45)
 }
