@@ -22,6 +22,11 @@ spec fn is_real(fault: Fault, meter: History) -> Bool {
 pub fn list_faults(meter: History) -> List<Fault> {
   claim every fault in result { is_real(fault, meter) }
 
+  // A stuck meter repeats its reading for several visits.
+  claim every fault in result {
+    if fault.kind == :stuck { 3 <= fault.last - fault.first + 1 <= 6 }
+  }
+
   // A faulty visit is in exactly one entry, and a sound one is in none.
   claim every at, visit in meter.visits {
     result.count(fault => covers(fault, at)) == if visit.fault is none { 0 } else { 1 }
@@ -54,11 +59,11 @@ test "a stuck run is one fault, and each rollover and swap is its own" {
   var meter = History.new(3, 900)
   meter.advance(900)
   meter.advance(900)
-  for _ in 0..3 { meter.stick(10) }
+  meter.stick([10, 10, 10])
   meter.advance(10)
   meter.advance(13)
   meter.advance(100)
-  meter.stick(10)
+  meter.stick([10, 10, 10, 10, 10, 10])
   expect meter.try_swap(7, 0)
 
   expect list_faults(meter) == [
@@ -66,7 +71,7 @@ test "a stuck run is one fault, and each rollover and swap is its own" {
     Fault { kind: :rollover, first: 2, last: 2 },
     Fault { kind: :stuck, first: 3, last: 5 },
     Fault { kind: :swap, first: 7, last: 7 },
-    Fault { kind: :stuck, first: 9, last: 9 },
+    Fault { kind: :stuck, first: 9, last: 14 },
   ]
 }
 

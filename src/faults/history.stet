@@ -6,6 +6,9 @@ import ./register { Digits, Place, Reading }
 
 pub type Kind = rollover | swap | stuck
 
+pub const shortest_stuck_run = 3
+pub const longest_stuck_run = 6
+
 pub data Visit {
   consumption: Reading,  // what was really used since the visit before
   shown: Reading,        // what the register showed
@@ -20,6 +23,21 @@ pub type History { pub readonly digits: Digits, pub readonly visits: List<Visit>
   claim every at in 1..@visits.size {
     can_follow(@visits[at - 1], @visits[at], register.size(@digits))
   }
+  claim every at in 1..@visits.size {
+    if is_stuck(@visits, at) and not is_stuck(@visits, at - 1) { lasts_several_visits(@visits, at) }
+  }
+
+// There's no stuck visit beyond either end of the book.
+pub spec fn is_stuck(visits: [Visit], at: Int) -> Bool {
+  0 <= at < visits.size and visits[at].fault == :stuck
+}
+
+// Whether the stuck run that starts at `first` lasts for 3 to 6 visits.
+spec fn lasts_several_visits(visits: [Visit], first: Int) -> Bool {
+  is_stuck(visits, first + 1)
+    and is_stuck(visits, first + 2)
+    and any length in 3..=6 { not is_stuck(visits, first + length) }
+}
 
 // The book has what the register showed, or else a swap of it, and both fit the register.
 spec fn is_written_properly(visit: Visit, size: Int) -> Bool {
@@ -71,13 +89,20 @@ pub fn History.advance(edit self, consumption: Reading) {
   )
 }
 
-// Adds a visit to a meter whose register hasn't moved, and so has missed this consumption.
-pub fn History.stick(edit self, consumption: Reading) {
-  require 1 <= consumption < register.size(@digits), @latest().fault != :swap
-  claim @has_added(old self, consumption) and @latest().fault == :stuck
+// Adds a whole run of visits at which the register hasn't moved, and so has missed these amounts.
+pub fn History.stick(edit self, missed: [Int]) {
+  require shortest_stuck_run <= missed.size <= longest_stuck_run
+  require @latest().fault != :swap, @latest().fault != :stuck
+  require every amount in missed { 1 <= amount < register.size(@digits) }
+  claim @digits == old @digits and @visits.size == old @visits.size + missed.size
+  claim @visits[..old @visits.size] == old @visits
+  claim every at, amount in missed {
+    @visits[old @visits.size + at].consumption == amount
+      and is_stuck(@visits, old @visits.size + at)
+  }
 
   shown = @latest().shown
-  @visits.push(Visit { consumption, shown, written: shown, fault: :stuck })
+  @visits += missed.map(consumption => Visit { consumption, shown, written: shown, fault: :stuck })
 }
 
 // Swaps two digits of the reading in the book at this visit, unless the swap could be mistaken for

@@ -13,10 +13,10 @@ test "a register rolls over on reaching its size, and not before" {
 
 test "a stuck register counts on from where it stopped" {
   var history = History.new(3, 990)
-  history.stick(50)
-  history.stick(60)
+  history.stick([50, 60, 40])
   history.advance(70)
-  expect history.book() == [(990, none), (990, :stuck), (990, :stuck), (60, :rollover)]
+  expect history.book()
+    == [(990, none), (990, :stuck), (990, :stuck), (990, :stuck), (60, :rollover)]
 }
 
 test "the widest register rolls over without overflow" {
@@ -60,9 +60,9 @@ expect not allows_swap([9990, 5, 112], 2, 0)      // It's next to a rollover.
 
 test "a swap keeps away from stuck visits and other swaps" {
   var history = showing([1000, 1112])
-  history.stick(100)
+  history.stick([100, 100, 100])
   for _ in 0..3 { history.advance(100) }
-  expect not history.try_swap(each(1, 2, 3), 0)
-  expect history.try_swap(4, 0)
-  expect not history.try_swap(each(4, 5), 0)
+  expect not history.try_swap(each(1..=5), 0)
+  expect history.try_swap(6, 0)
+  expect not history.try_swap(each(6, 7), 0)
 }

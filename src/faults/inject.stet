@@ -2,7 +2,7 @@
 pub module
 
 import random
-import ./history { History }
+import ./history { History, longest_stuck_run, shortest_stuck_run }
 import ./register { Digits, Reading }
 
 pub type Rate = F64 where 0.0 <= it <= 1.0, "must be from 0 to 1"
@@ -12,9 +12,6 @@ pub data Rates {
   swap: Rate,      // for each reading
   stuck: Rate,     // for each meter
 }
-
-const shortest_stuck_run = 3
-const longest_stuck_run = 6
 
 // The positions in a meter's consumption that its register misses. It may be empty.
 data StuckRun { start: Size, end: Size } where start <= end
@@ -28,10 +25,17 @@ pub fn inject(edit rng: random.Rng, digits: Digits, consumption: [Int], rates: R
   counted = consumption[..stuck.start].sum() + consumption[stuck.end..].sum()
   rolls_over = rng.chance(rates.rollover)
   var meter = History.new(digits, choose_opening(edit rng, digits, counted, rolls_over))
-  for at, amount in consumption {
+  for at in 0..stuck.start {
     invariant meter.digits == digits and records(meter, consumption[..at])
 
-    if stuck.start <= at < stuck.end { meter.stick(amount) } else { meter.advance(amount) }
+    meter.advance(consumption[at])
+  }
+
+  if stuck.start < stuck.end { meter.stick(consumption[stuck.start..stuck.end]) }
+  for at in stuck.end..consumption.size {
+    invariant meter.digits == digits and records(meter, consumption[..at])
+
+    meter.advance(consumption[at])
   }
 
   add_swaps(edit rng, edit meter, rates.swap)

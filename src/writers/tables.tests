@@ -3,7 +3,7 @@ import faults/answers
 // It sticks, rolls over and has a swap, in that order.
 fn unlucky_meter() -> Meter {
   var meter = History.new(4, 9950)
-  for amount in [10, 20, 30] { meter.stick(amount) }
+  meter.stick([10, 20, 30])
   for amount in [60, 100, 19] { meter.advance(amount) }
   expect meter.try_swap(6, 1)
 
