@@ -22,6 +22,11 @@ pub data Plan {
   rates: Rates,
 }
 
+// Every meter can be given a register, and any month fits whichever it gets.
+pub spec fn has_room(plan: Plan) -> Bool {
+  plan.widths.size > 0 and every digits in plan.widths { is_wide_enough(digits, plan.typical) }
+}
+
 // Whether a month's consumption is sure to be below the register's size, whatever the seed.
 pub fn is_wide_enough(digits: Digits, typical: Typical) -> Bool {
   model.peak_factor * typical < register.size(digits)
@@ -29,8 +34,11 @@ pub fn is_wide_enough(digits: Digits, typical: Typical) -> Bool {
 
 // Each layer has a seed of its own, so other fault rates leave the town and its usage as they were.
 type Simulation { plan: Plan, streets: Streets, usage: Model, fault_seed: u64 }
+  claim has_room(@plan) and @usage.typical == @plan.typical
 
 fn Simulation.new(plan: Plan) -> Simulation {
+  proved require has_room(plan)
+
   var seeds = random.new(plan.seed)
   town_seed = seeds.next()
   usage_seed = seeds.next()
@@ -56,7 +64,6 @@ fn Simulation.meter(self, route: Route, stop: Size) -> Meter {
     route: route.number,
     home,
     dates: copy dates[..visit_count + 1],
-    // allow(slow-guard): checking that each amount fits costs far less than writing it.
     history: inject.inject(edit rng, digits, consumption[..visit_count], @plan.rates),
     yearly_usage: consumption.sum() / @plan.calendar.years(),
   }
@@ -65,7 +72,7 @@ fn Simulation.meter(self, route: Route, stop: Size) -> Meter {
 // Writes the books a meter at a time, so that a large town's readings needn't fit in memory.
 // Returns the kind of each fault in the key.
 pub fn write_town(plan: Plan, take out: Output) -> List<Kind> {
-  require plan.widths.size > 0, plan.widths.all(digits => is_wide_enough(digits, plan.typical))
+  proved require has_room(plan)
 
   simulation = Simulation.new(plan)
   lots = simulation.streets.lots(plan.meter_count)

@@ -38,6 +38,8 @@ Options is cli.Cli {
 const default_widths: List<Digits> = [4, 5, 6]
 
 fn Options.plan(self) -> Plan {
+  claim if succeeds { generate.has_room(result) }
+
   widths = if @digits.is_empty() { default_widths } else { @digits }
   for digits in widths {
     if not generate.is_wide_enough(digits, @usage) {

@@ -64,7 +64,7 @@ spec fn can_follow(before: Visit, visit: Visit, size: Int) -> Bool {
 }
 
 pub fn History.new(digits: Digits, opening: Reading) -> History {
-  require opening < register.size(digits)
+  proved require opening < register.size(digits)
   claim result.digits == digits and result.visits.size == 1 and result.visits[0].shown == opening
 
   History {
@@ -75,7 +75,7 @@ pub fn History.new(digits: Digits, opening: Reading) -> History {
 
 // Adds a visit to a working meter, which is a rollover if the register has passed its last digit.
 pub fn History.advance(edit self, consumption: Reading) {
-  require 1 <= consumption < register.size(@digits), @latest().fault != :swap
+  proved require 1 <= consumption < register.size(@digits), @latest().fault != :swap
   claim @has_added(old self, consumption) and @latest().fault != :stuck
 
   size = register.size(@digits)
@@ -91,9 +91,9 @@ pub fn History.advance(edit self, consumption: Reading) {
 
 // Adds a whole run of visits at which the register hasn't moved, and so has missed these amounts.
 pub fn History.stick(edit self, missed: [Int]) {
-  require shortest_stuck_run <= missed.size <= longest_stuck_run
-  require @latest().fault != :swap, @latest().fault != :stuck
-  require every amount in missed { 1 <= amount < register.size(@digits) }
+  proved require shortest_stuck_run <= missed.size <= longest_stuck_run
+  proved require @latest().fault != :swap, @latest().fault != :stuck
+  proved require every amount in missed { 1 <= amount < register.size(@digits) }
   claim @digits == old @digits and @visits.size == old @visits.size + missed.size
   claim @visits[..old @visits.size] == old @visits
   claim every at, amount in missed {

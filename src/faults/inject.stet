@@ -18,7 +18,7 @@ data StuckRun { start: Size, end: Size } where start <= end
 
 // Returns an opening visit, and then a visit for each amount in `consumption`.
 pub fn inject(edit rng: random.Rng, digits: Digits, consumption: [Int], rates: Rates) -> History {
-  require every amount in consumption { 1 <= amount < register.size(digits) }
+  proved require every amount in consumption { 1 <= amount < register.size(digits) }
   claim result.digits == digits and records(result, consumption)
 
   stuck = choose_stuck_run(edit rng, consumption.size, rates.stuck)
