@@ -37,12 +37,19 @@ pub fn Calendar.years(self) -> Int { @visit_count.ceil_div(visits_per_year) }
 // last whole year, so that yearly usage doesn't depend on which seasons the books cover.
 pub fn Calendar.dates(self, route: Count, route_count: Count) -> List<time.Date> {
   require route <= route_count
+  claim result.size > @visit_count and is_monthly(result)
 
   day = 1 + (route - 1) * reading_days / route_count
   List.filled_by(@years() * visits_per_year + 1, months => {
     month = @start.plus_months(months) else panic("Calendar.of checked the last year")
     month.first_day().with_day(day)
   })
+}
+
+pub spec fn is_monthly(dates: [time.Date]) -> Bool {
+  every at in 1..dates.size {
+    28 <= time.epoch_day(dates[at]) - time.epoch_day(dates[at - 1]) <= 31
+  }
 }
 
 test "visits are monthly, from the start of the first season" {
