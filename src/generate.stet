@@ -38,6 +38,7 @@ type Simulation { plan: Plan, streets: Streets, usage: Model, fault_seed: u64 }
 
 fn Simulation.new(plan: Plan) -> Simulation {
   proved require has_room(plan)
+  claim identical(result.plan, plan)
 
   var seeds = random.new(plan.seed)
   town_seed = seeds.next()
@@ -51,6 +52,17 @@ fn Simulation.new(plan: Plan) -> Simulation {
 }
 
 fn Simulation.meter(self, route: Route, stop: Size) -> Meter {
+  claim @plan.widths.has(result.history.digits)
+  claim result.number == route.first_meter + stop and result.route == route.number
+  claim identical(result.home, @streets.centre(route.lots[stop]))
+
+  // Its readings count what the model says is used at that very place, on its route's dates.
+  spec all_dates = @plan.calendar.dates(route.number, @plan.route_count)
+  claim result.dates == all_dates[..@plan.calendar.visit_count + 1]
+  spec used = @usage.consumption(result.number, result.home, all_dates)
+  claim inject.records(result.history, used[..@plan.calendar.visit_count])
+  claim result.yearly_usage == used.sum() / @plan.calendar.years()
+
   number = route.first_meter + stop
   home = @streets.centre(route.lots[stop])
   dates = @plan.calendar.dates(route.number, @plan.route_count)
@@ -67,6 +79,14 @@ fn Simulation.meter(self, route: Route, stop: Size) -> Meter {
     history: inject.inject(edit rng, digits, consumption[..visit_count], @plan.rates),
     yearly_usage: consumption.sum() / @plan.calendar.years(),
   }
+}
+
+// Other register widths and fault rates give the same streets and usage model. By the claims of
+// `Simulation.meter`, a meter's place and true usage come from those, its route and the calendar.
+pub proof fn town_ignores_widths_and_rates(a: Plan, b: Plan) {
+  require has_room(a), has_room(b), a.seed == b.seed, a.typical == b.typical
+  claim identical(Simulation.new(a).streets, Simulation.new(b).streets)
+  claim identical(Simulation.new(a).usage, Simulation.new(b).usage)
 }
 
 // Writes the books a meter at a time, so that a large town's readings needn't fit in memory.

@@ -39,6 +39,9 @@ const default_widths: List<Digits> = [4, 5, 6]
 
 fn Options.plan(self) -> Plan {
   claim if succeeds { generate.has_room(result) }
+  claim if succeeds {
+    result.typical == @usage and (@digits.is_empty() or result.widths == @digits)
+  }
 
   widths = if @digits.is_empty() { default_widths } else { @digits }
   for digits in widths {

@@ -42,7 +42,7 @@ pub fn inject(edit rng: random.Rng, digits: Digits, consumption: [Int], rates: R
   meter
 }
 
-spec fn records(meter: History, consumption: [Int]) -> Bool {
+pub spec fn records(meter: History, consumption: [Int]) -> Bool {
   meter.visits.size == consumption.size + 1
     and every at, amount in consumption { meter.visits[at + 1].consumption == amount }
 }
