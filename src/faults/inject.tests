@@ -56,3 +56,33 @@ test "any consumption that fits the register is recorded" (
   meter = inject(edit rng, digits, consumption, rates)
   expect meter.visits[1..].map(visit => Int(visit.consumption)) == consumption
 }
+
+test "swaps fall on every pair of digits, and make readings too high and too low" {
+  digits = each(3, 6, 18)
+  var rng = random.new(1), places = Set<Int>(), signs = Set<Int>()
+  for _ in 0..200 {
+    meter = inject(edit rng, digits, List.filled(8, 100), Rates { ..no_faults, swap: 0.5 })
+    for visit in meter.visits.filter(visit => visit.fault == :swap) {
+      // The two readings are 9 to 81 times the place's value apart, and that's a multiple of 9.
+      places.add("{(visit.written - visit.shown).abs() / 9}".size - 1)
+      signs.add((visit.written - visit.shown).sign())
+    }
+  }
+
+  expect places.keys().sorted() == List.filled_by(digits - 1, place => place)
+  expect signs == Set.of([-1, 1])
+}
+
+test "a swap that falls on a stuck visit moves to a later one" {
+  var rng = random.new(1), swaps = 0
+  for _ in 0..1000 {
+    var meter = History.new(6, 123_456)
+    meter.stick(List.filled(6, 100))
+    for _ in 0..14 { meter.advance(100) }
+    add_swaps(edit rng, edit meter, 0.05)
+    swaps += count(answers.list_faults(meter), :swap)
+  }
+
+  // Without the 7 visits of 20 that have no room, there would be about 650.
+  expect 900 <= swaps <= 1100
+}

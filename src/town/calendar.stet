@@ -63,6 +63,7 @@ test "visits are monthly, from the start of the first season" {
   expect "{calendar.dates(1000, 1000)[2]}" == "2024-02-28"
 }
 
+expect Season.all.map(season => Int(season.first_month)) == [3, 6, 9, 12]
 expect Calendar.of(:winter, 9998, 4)?.dates(1, 1).size == 13
 expect Calendar.of(:spring, 9998, 5) is none
 expect Calendar.of(:spring, 2025, Int.max_value()) is none

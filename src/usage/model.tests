@@ -44,3 +44,10 @@ test "usage stays in its range for any seed, size and place" (
   amounts = Model.new(seed, typical).consumption(meter, home, months_of(2024))
   expect amounts.size == 12 and amounts.all(amount => 1 <= amount <= 4 * typical)
 }
+
+test "most neighbourhoods peak in summer, and a few peak mildly in winter" {
+  houses = [u64(1), 2, 3].flat_map(seed => long_street(seed, 2025))
+  shares = houses.map(months => F64(months[5..8].sum()) / F64(months[0] + months[1] + months[11]))
+  expect 0.02 < F64(shares.count(share => share < 0.9)) / F64(shares.size) < 0.2
+  expect shares.all(share => share > 0.6)
+}

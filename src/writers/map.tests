@@ -15,6 +15,14 @@ test "each meter is shaded by its own usage" {
 
 expect map_of([70], 1).contains(`fill="#42b4c4"><title>Meter 1, route 1: 70 a year</title>`)
 
+test "the legend runs from the lowest usage and its shade to the highest" {
+  map = map_of([5000, 100, 300], 2)
+  expect map.contains(`<rect x="40" y="1062" width="10" height="16" fill="#fcf4c4"/>`)
+  expect map.contains(`<rect x="440" y="1062" width="10" height="16" fill="#162466"/>`)
+  expect map.contains(`<text x="40" y="1098">100</text>`)
+  expect map.contains(`"middle">2,550</text>`) and map.contains(`"end">5,000</text>`)
+}
+
 test "higher usage is always darker" {
   for step in 0..100 {
     expect shade(F64(step + 1) / 100.0).to_oklab().0 < shade(F64(step) / 100.0).to_oklab().0
