@@ -90,9 +90,13 @@ pub proof fn town_ignores_widths_and_rates(a: Plan, b: Plan) {
 }
 
 // Writes the books a meter at a time, so that a large town's readings needn't fit in memory.
-// Returns the kind of each fault in the key.
-pub fn write_town(plan: Plan, take out: Output) -> List<Kind> {
+// Returns the kind of each fault in the key. With no clock and no source of chance but the seed,
+// the same plan gives the same files.
+pub fn write_town(plan: Plan, take out: Output) -> List<Kind> uses files {
   proved require has_room(plan)
+  claim before Output.finish_with_key(_, _) {
+    Output.save_map returned _ and Output.save_book never failed
+  }
 
   simulation = Simulation.new(plan)
   lots = simulation.streets.lots(plan.meter_count)

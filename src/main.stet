@@ -37,7 +37,7 @@ Options is cli.Cli {
 
 const default_widths: List<Digits> = [4, 5, 6]
 
-fn Options.plan(self) -> Plan {
+fn Options.plan(self) -> Plan uses nothing {
   claim if succeeds { generate.has_room(result) }
   claim if succeeds {
     result.typical == @usage and (@digits.is_empty() or result.widths == @digits)

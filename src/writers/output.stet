@@ -16,6 +16,10 @@ pub data Occupied { name: Text }
 // Clears away an earlier run if `replace` is set. Other files are left alone.
 pub fn Output.open(folder: Path, replace: Bool) -> Output {
   claim if not replace { io.remove never called }
+  claim never uses files except [io.make_folders, io.lock, io.list_names, remove_output]
+  claim before remove_output(_, name) {
+    name == key_name or any remove_output(_, first) returned _ { first == key_name }
+  }
 
   io.make_folders(folder)
   lock = io.lock("{folder}/")
@@ -24,14 +28,29 @@ pub fn Output.open(folder: Path, replace: Bool) -> Output {
     if not replace { fail Occupied { name } }
 
     // The key goes first and is saved last, so it's only ever beside the whole of its own run.
-    io.remove("{folder}/{key_name}")
-    for stale in earlier { io.remove("{folder}/{stale}") }
+    remove_output(folder, key_name)
+    for stale in earlier { remove_output(folder, stale) }
   }
 
   Output { folder, lock }
 }
 
+// Each removal is on the disk before the next begins, so a power cut can't reorder them.
+fn remove_output(folder: Path, name: Str) {
+  proved require is_output_name(name)
+  claim before io.remove(_, durable) { durable }
+
+  io.remove("{folder}/{name}")
+}
+
 fn is_output_name(name: Str) -> Bool {
+  claim if result and name != "answer-key.csv" and name != "map.svg" {
+    name.size >= 12
+      and name.starts_with("route-")
+      and name.ends_with(".csv")
+      and every at in 6..name.size - 4 { name[at].is_digit() }
+  }
+
   if name == key_name or name == map_name { return true }
   number = name.strip_prefix("route-")?.strip_suffix(".csv") else return false
   number.size >= 2 and number.bytes.all(byte => byte.is_digit())
