@@ -10,7 +10,8 @@
 - **Does a stuck meter catch up?** No. Its register stands still, and later counts on from where it
   stopped. What was used meanwhile is only in the answer key.
 - **Is a stuck run one fault, or one for each visit?** One. Its row in the key has its first and last
-  visit, and no other fault falls on any of its visits.
+  visit, and no other fault falls on any of its visits. The row's `true_consumption` adds up those
+  months, so unlike one month's it may be more than the register holds.
 - **What if a meter uses more over the span than its register holds?** It rolls over, whatever the
   rollover rate. Each such rollover is in the key like any other.
 
@@ -22,7 +23,7 @@
 3. A swapped reading fits the register, and differs from the true one in exactly two adjacent digits.
    It never looks like a rollover or a stuck meter.
 4. A working meter's readings never decrease except at a recorded rollover, and only a meter that's
-   recorded as stuck repeats a reading.
+   recorded as stuck repeats a reading. It does so for several visits in a row.
 5. The same seed and options give the same files, byte for byte.
 6. Usage changes smoothly from house to house and from month to month.
 7. An answer key never sits beside books from another run.
@@ -37,7 +38,11 @@
 - Changing the fault rates or register widths leaves the town and its true usage as they were.
 - Seasons are the northern hemisphere's, and begin in March, June, September and December. Most
   neighbourhoods peak in summer, and a few peak mildly in winter.
-- Each route is read on its own day of the month, from the 1st to the 28th, even at a weekend.
+- Each route is read on a fixed day of the month, from the 1st to the 28th, even at a weekend. Routes
+  share a day only if there are more than 28.
+- Each meter draws its width by itself, so a very small town may lack one of those that were named.
+- `--usage` is typical across neighbourhoods. A town of a few hundred meters lies in about one, so
+  all of it may use a third more or less. Each month is rounded up to a whole unit.
 - The map's yearly usage is the mean over the span, which is extended to whole years. That extended
   span has to end by the year 9999.
 - `--usage` is at most 10^12.
