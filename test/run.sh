@@ -15,3 +15,15 @@ test "$(diff -rq town other | wc -l)" -eq 8
 # Testers keep seeds in place of files, so a change to this sum changes their test data too.
 sum=$(cat town/answer-key.csv town/map.svg town/route-0[1-6].csv | cksum)
 test "$sum" = "2886521147 1228165" || { echo "the default town has changed: $sum"; exit 1; }
+
+# A town that's too large to lay out leaves the earlier run as it was, and makes no new folder.
+for meters in 1000000000000000 9223372036854775807; do
+  for folder in again huge; do
+    status=0
+    "$PROGRAM" $folder --replace --meters $meters 2>/dev/null || status=$?
+    test $status -eq 102
+  done
+
+  diff -r town again
+  test ! -e huge
+done
