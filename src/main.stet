@@ -5,6 +5,7 @@ import faults/history { Kind }
 import faults/inject { Rate, Rates }
 import faults/register { Digits }
 import town/calendar { Calendar, Season }
+import town/routes
 import town/streets { Count }
 import usage/model { Typical }
 import writers/output { Occupied, Output }
@@ -68,12 +69,15 @@ fn Options.plan(self) -> Plan uses nothing {
 
 fn summary(plan: Plan, faults: [Kind]) -> Text {
   meters = plan.meter_count.with_noun("meter", "meters")
-  routes = plan.route_count.with_noun("route", "routes")
+  route_count = plan.route_count.with_noun("route", "routes")
   rollovers = faults.count(kind => kind == :rollover).with_noun("rollover", "rollovers")
   swaps = faults.count(kind => kind == :swap).with_noun("swap", "swaps")
   stuck = faults.count(kind => kind == :stuck).with_noun("stuck meter", "stuck meters")
-  "{meters} on {routes}, each read {plan.calendar.visit_count + 1} times: {rollovers}, {swaps}, {stuck}"
+  "{meters} on {route_count}, each read {plan.calendar.visit_count + 1} times: {rollovers}, {swaps}, {stuck}"
 }
+
+// The folder isn't touched until the town has been laid out, which an absurd size doesn't survive.
+claim before Output.open(_, _) { routes.divide returned _ }
 
 fn main() -> u8 {
   options = cli.read<Options>("meterbooks") catch e { return cli.report(e) }
