@@ -89,25 +89,33 @@ pub proof fn town_ignores_widths_and_rates(a: Plan, b: Plan) {
   claim identical(Simulation.new(a).usage, Simulation.new(b).usage)
 }
 
-// Writes the books a meter at a time, so that a large town's readings needn't fit in memory.
-// Returns the kind of each fault in the key. With no clock and no source of chance but the seed,
-// the same plan gives the same files.
-pub fn write_town(plan: Plan, take out: Output) -> List<Kind> uses files {
+// A town that has been laid out, and whose meters have yet to be read.
+pub type Town { simulation: Simulation, routes: List<Route> }
+
+// Neither this nor `write_town` has a clock, or any source of chance but the seed, so the same plan
+// gives the same files.
+pub fn lay_out(plan: Plan) -> Town uses nothing {
   proved require has_room(plan)
-  claim before Output.finish_with_key(_, _) {
-    Output.save_map returned _ and Output.save_book never failed
-  }
 
   simulation = Simulation.new(plan)
   lots = simulation.streets.lots(plan.meter_count)
   all_routes = routes.divide(simulation.streets, lots, plan.route_count)
+  Town { simulation, routes: all_routes }
+}
+
+// Writes the books a meter at a time, so that a large town's readings needn't fit in memory.
+// Returns the kind of each fault in the key.
+pub fn write_town(town: Town, take out: Output) -> List<Kind> uses files {
+  claim before Output.finish_with_key(_, _) {
+    Output.save_map returned _ and Output.save_book never failed
+  }
 
   var key: Text = tables.key_header, kinds = List<Kind>(), yearly = List<Int>()
-  for route in all_routes {
-    out.save_book(route.number, plan.route_count, add => {
+  for route in town.routes {
+    out.save_book(route.number, town.routes.size, add => {
       add(tables.book_header)
       for stop in 0..route.lots.size {
-        meter = simulation.meter(route, stop)
+        meter = town.simulation.meter(route, stop)
         add(tables.book_rows(meter))
         yearly.push(meter.yearly_usage)
         for fault in answers.list_faults(meter.history) {
@@ -118,7 +126,7 @@ pub fn write_town(plan: Plan, take out: Output) -> List<Kind> uses files {
     })
   }
 
-  out.save_map(map.draw(simulation.streets, all_routes, yearly))
+  out.save_map(map.draw(town.simulation.streets, town.routes, yearly))
   out.finish_with_key(key)
   kinds
 }

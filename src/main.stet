@@ -82,7 +82,8 @@ claim before Output.open(_, _) { routes.divide returned _ }
 fn main() -> u8 {
   options = cli.read<Options>("meterbooks") catch e { return cli.report(e) }
   plan = options.plan() catch e { return cli.report(e) }
-  faults = generate.write_town(plan, Output.open(options.folder.path(), options.replace)) catch e {
+  town = generate.lay_out(plan)
+  faults = generate.write_town(town, Output.open(options.folder.path(), options.replace)) catch e {
     return match e {
       Occupied(occupied) => io.report(
         1,
