@@ -269,6 +269,22 @@ test "an earlier run is only replaced on request, and then wholly" with scenario
   })
 }
 
+test "--replace keeps a user's file that's named like a book" with scenarios {
+  with_tool(() => {
+    run_ok("out {old_town}")
+    write_file("out/route-2024.csv", "last year's real readings")
+    before = files_in("out")
+
+    outcome = run_command("out {new_town} --replace")
+    expect read_file("out/route-2024.csv") == "last year's real readings"
+    expect files_in("out") == before
+    expect outcome == CommandResult {
+      exit_code: 1,
+      stderr: "meterbooks: route-2024.csv isn't from an earlier run: move it, or choose another folder\n",
+    }
+  })
+}
+
 test "two runs at once act as if one ran after the other" with scenarios {
   flag = each("", " --replace")
   with_tool(() => check_concurrent("out {old_town}{flag}", "out {new_town}{flag}"))
