@@ -1,6 +1,8 @@
 // These tests run the real main on a simulated machine.
 import csv
-import server/scenarios { CommandResult, check_concurrent, read_file, run_command, write_file }
+import server/scenarios {
+  CommandResult, check_concurrent, read_file, read_file_bytes, run_command, write_file,
+}
 import usage/model { Typical }
 import ./audit
 import ./survey { House }
@@ -241,9 +243,12 @@ test "each meter is on the map where its book says" (seed: u64, meters: SmallTow
 }
 
 // Every file that a run of up to three routes might leave.
-fn files_in(folder: Str) -> List<Text?> {
-  names = ["answer-key.csv", "map.svg", "route-01.csv", "route-02.csv", "route-03.csv"]
-  names.map(name => read_file("{folder}/{name}"))
+const file_names: List<Text> = [
+  "answer-key.csv", "map.svg", "route-01.csv", "route-02.csv", "route-03.csv",
+]
+
+fn files_in(folder: Str) -> List<List<u8>?> {
+  file_names.map(name => read_file_bytes("{folder}/{name}"))
 }
 
 const old_town = "--meters 6 --routes 3 --seasons 1 --swap-rate 0.5 --seed 1"
@@ -282,6 +287,53 @@ test "--replace keeps a user's file that's named like a book" with scenarios {
       exit_code: 1,
       stderr: "meterbooks: route-2024.csv isn't from an earlier run: move it, or choose another folder\n",
     }
+  })
+}
+
+// Something of the user's that has, or is inside a folder that has, a name that a run might use.
+type Intruder = as_key | as_map | as_book(u32) | in_folder(u32)
+
+table Intruder.path(self) -> Text {
+  :as_key            => "answer-key.csv"
+  :as_map            => "map.svg"
+  :as_book(number)   => "route-{number.zero_pad(2)}.csv"
+  :in_folder(number) => "route-{number.zero_pad(3)}.csv/notes"
+}
+
+test "no run removes or changes a file that no run wrote" (
+  intruder: Intruder,
+  contents: List<u8>,
+  replace: Bool,
+) with scenarios {
+  flag = if replace { " --replace" } else { "" }
+  with_tool(() => {
+    run_ok("out {old_town}")
+    write_file("out/{intruder.path()}", contents)
+    before = files_in("out")
+
+    outcome = run_command("out {new_town}{flag}")
+    expect read_file_bytes("out/{intruder.path()}") == contents and files_in("out") == before
+    expect outcome.exit_code == 1 and outcome.stderr.contains("isn't from an earlier run")
+  })
+}
+
+test "whatever is left of an earlier run is replaced, even with other line endings" (
+  is_kept: [Bool; 5],
+  has_crlf: Bool,
+  has_byte_order_mark: Bool,
+) with scenarios {
+  with_tool(() => {
+    run_ok("fresh {new_town}")
+    run_ok("old {old_town}")
+    for at, name in file_names {
+      var text = saved("old/{name}")
+      if has_crlf { text = text.replace("\n", "\r\n") }
+      if has_byte_order_mark { text.insert(0, "\u{feff}") }
+      if is_kept[at] { write_file("out/{name}", text) }
+    }
+
+    run_ok("out {new_town} --replace")
+    expect files_in("out") == files_in("fresh")
   })
 }
 
