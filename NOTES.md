@@ -27,6 +27,7 @@
 5. The same seed and options give the same files, byte for byte.
 6. Usage changes smoothly from house to house and from month to month.
 7. An answer key never sits beside books from another run.
+8. No run removes or changes a file that no run wrote.
 
 ## Other rules
 - The opening reading never has a fault.
@@ -48,3 +49,6 @@
 - `--usage` is at most 10^12.
 - `--replace` removes answer-key.csv, map.svg and each route-NN.csv, and nothing else. The key is
   removed first and written last, so a folder without one holds an unfinished run.
+- A file with one of those names counts as a run's if it has the first line that a run gives it, with
+  any line ending or byte-order mark. So a book whose rows were edited is still replaced. Anything
+  else with such a name makes the run exit with 1 before it changes the folder, even with `--replace`.

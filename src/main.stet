@@ -8,7 +8,7 @@ import town/calendar { Calendar, Season }
 import town/routes
 import town/streets { Count }
 import usage/model { Typical }
-import writers/output { Occupied, Output }
+import writers/output { Foreign, Occupied, Output }
 import ./generate { Plan }
 
 // Writes a made-up town's meter-reading books into FOLDER, with a map and an answer key.
@@ -88,6 +88,10 @@ fn main() -> u8 {
       Occupied(occupied) => io.report(
         1,
         "meterbooks: the folder already has {occupied.name}: choose another, or pass --replace",
+      )
+      Foreign(foreign) => io.report(
+        1,
+        "meterbooks: {foreign.name} isn't from an earlier run: move it, or choose another folder",
       )
       io.Error(reason) => io.report(1, "meterbooks: {reason}")
     }

@@ -11,6 +11,9 @@ const margin = 40.0
 const title_height = 100.0
 const town_side = 920.0
 
+// The first line of every map, by which an earlier run's is recognized.
+pub const opening_tag = `<svg xmlns="http://www.w3.org/2000/svg" viewBox="0 0 1000 1120" font-family="sans-serif" font-size="15" fill="#33302b">`
+
 // From pale sand for the lowest usage to deep blue for the highest.
 const palette = [(252, 244, 196), (170, 220, 180), (66, 180, 196), (36, 108, 172), (22, 36, 102)]
 
@@ -40,8 +43,7 @@ pub fn draw(town: Streets, all_routes: [Route], yearly: [Int]) -> Text {
 
   meters = yearly.size.with_noun("meter", "meters")
   route_count = all_routes.size.with_noun("route", "routes")
-  page: Html = """
-    <svg xmlns="http://www.w3.org/2000/svg" viewBox="0 0 1000 1120" font-family="sans-serif" font-size="15" fill="#33302b">
+  drawing: Html = """
     <rect width="1000" height="1120" fill="#fbfaf7"/>
     <text x="40" y="52" font-size="28" font-weight="bold">Yearly usage by meter</text>
     <text x="40" y="78">{meters} on {route_count}. North is up.</text>
@@ -53,10 +55,9 @@ pub fn draw(town: Streets, all_routes: [Route], yearly: [Int]) -> Text {
     {labels}</g>
     {legend(low, high)}
     {view.scale_bar()}
-    </svg>
 
     """
-  page.xml()
+  "{opening_tag}\n{drawing.xml()}</svg>\n"
 }
 
 // `share` runs from 0 to 1.

@@ -14,6 +14,7 @@ test "each meter is shaded by its own usage" {
 }
 
 expect map_of([70], 1).contains(`fill="#42b4c4"><title>Meter 1, route 1: 70 a year</title>`)
+expect map_of([70], 1).lines()[0] == opening_tag
 
 test "the legend runs from the lowest usage and its shade to the highest" {
   map = map_of([5000, 100, 300], 2)

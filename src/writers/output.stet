@@ -3,20 +3,29 @@ pub module
 
 import io
 import town/streets { Count }
+import ./map
+import ./tables
 
 const map_name = "map.svg"
 const key_name = "answer-key.csv"
 
+// This many bytes are more than the first line of any of a run's files.
+const max_first_line = 1000
+
 // Another run waits for the lock, so that two towns' files aren't mixed.
 pub type Output { folder: Path, lock: io.Lock }
 
-// The folder has a file with one of the names that a run writes.
+// The folder has an earlier run's file.
 pub data Occupied { name: Text }
+
+// The folder has something with a name that runs use, but which no run wrote. It can't be removed,
+// and it can't stay either, since it would be overwritten or taken for one of the books.
+pub data Foreign { name: Text }
 
 // Clears away an earlier run if `replace` is set. Other files are left alone.
 pub fn Output.open(folder: Path, replace: Bool) -> Output {
   claim if not replace { io.remove never called }
-  claim never uses files except [io.make_folders, io.lock, io.list_names, remove_output]
+  claim never uses files except [io.make_folders, io.lock, files.read, remove_output]
   claim before remove_output(_, name) {
     name == key_name or any remove_output(_, first) returned _ { first == key_name }
   }
@@ -24,6 +33,10 @@ pub fn Output.open(folder: Path, replace: Bool) -> Output {
   io.make_folders(folder)
   lock = io.lock("{folder}/")
   earlier = io.list_names(folder).filter(name => is_output_name(name))
+  for name in earlier {
+    if not is_from_a_run(folder, name) { fail Foreign { name } }
+  }
+
   if earlier.first() is some(name) {
     if not replace { fail Occupied { name } }
 
@@ -33,6 +46,22 @@ pub fn Output.open(folder: Path, replace: Bool) -> Output {
   }
 
   Output { folder, lock }
+}
+
+// Goes by the file's first line. A save is all or nothing, so even a killed run's files have
+// theirs.
+fn is_from_a_run(folder: Path, name: Str) -> Bool {
+  path: Path = "{folder}/{name}"
+  if io.stat(path)?.kind != :file { return false }
+
+  var reader = io.reader(path)
+  line = reader.read_line(max_first_line) catch io.Error { reason: :too_large, .. } { return false }
+  line == first_line(name).bytes
+}
+
+fn first_line(name: Str) -> Str {
+  if name == map_name { return map.opening_tag }
+  (if name == key_name { tables.key_header } else { tables.book_header }).trim_end()
 }
 
 // Each removal is on the disk before the next begins, so a power cut can't reorder them.
@@ -65,7 +94,7 @@ pub fn Output.save_book(
   io.save_with("{@folder}/{book_name(route, route_count)}", add => fill(add))
 }
 
-pub fn Output.save_map(self, map: Str) { io.save("{@folder}/{map_name}", map) }
+pub fn Output.save_map(self, svg: Str) { io.save("{@folder}/{map_name}", svg) }
 
 // The key comes last, so this ends the run.
 pub fn Output.finish_with_key(take self, key: Str) { io.save("{@folder}/{key_name}", key) }
