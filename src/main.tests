@@ -355,3 +355,18 @@ test "whatever fails, a key is only beside the whole of its own run" with scenar
     expect files_in("out") == files_in("fresh")
   })
 }
+
+// Every file in the folder, including hidden ones.
+fn names_in(folder: Str) -> List<Text> {
+  paths = scenarios.main_host().edit_disk(disk => disk.files.keys())
+  paths.filter_map(path => path.strip_prefix("{folder}/").map(name => "{name}")).sorted()
+}
+
+test "nothing of a killed run is left once it has been replaced" with scenarios {
+  with_tool(() => {
+    simulate(() => { _ = run_command("out {old_town}") })
+
+    run_ok("out {new_town} --replace")
+    expect names_in("out") == ["answer-key.csv", "map.svg", "route-01.csv", "route-02.csv"]
+  })
+}
