@@ -47,8 +47,9 @@
 - The map's yearly usage is the mean over the span, which is extended to whole years. That extended
   span has to end by the year 9999.
 - `--usage` is at most 10^12.
-- `--replace` removes answer-key.csv, map.svg and each route-NN.csv, and nothing else. The key is
-  removed first and written last, so a folder without one holds an unfinished run.
+- `--replace` removes answer-key.csv, map.svg and each route-NN.csv, and any hidden file that a
+  killed save left behind, and nothing else. The key is removed first and written last, so a folder
+  without one holds an unfinished run.
 - A file with one of those names counts as a run's if it has the first line that a run gives it, with
   any line ending or byte-order mark. So a book whose rows were edited is still replaced. Anything
   else with such a name makes the run exit with 1 before it changes the folder, even with `--replace`.

@@ -1,6 +1,7 @@
 // The folder that a run's files go into.
 pub module
 
+import file_changes
 import io
 import town/streets { Count }
 import ./map
@@ -24,8 +25,17 @@ pub data Foreign { name: Text }
 
 // Clears away an earlier run if `replace` is set. Other files are left alone.
 pub fn Output.open(folder: Path, replace: Bool) -> Output {
-  claim if not replace { io.remove never called }
-  claim never uses files except [io.make_folders, io.lock, files.read, remove_output]
+  claim if not replace {
+    io.remove never called and file_changes.remove_temps never called
+  }
+
+  claim never uses files except [
+    io.make_folders,
+    io.lock,
+    files.read,
+    remove_output,
+    file_changes.remove_temps,
+  ]
   claim before remove_output(_, name) {
     name == key_name or any remove_output(_, first) returned _ { first == key_name }
   }
@@ -44,6 +54,9 @@ pub fn Output.open(folder: Path, replace: Bool) -> Output {
     remove_output(folder, key_name)
     for stale in earlier { remove_output(folder, stale) }
   }
+
+  // A killed run leaves the file that it was saving under a hidden name.
+  if replace { _ = file_changes.remove_temps(folder) }
 
   Output { folder, lock }
 }
