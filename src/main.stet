@@ -79,6 +79,13 @@ fn summary(plan: Plan, faults: [Kind]) -> Text {
 // The folder isn't touched until the town has been laid out, which an absurd size doesn't survive.
 claim before Output.open(_, _) { routes.divide returned _ }
 
+// Only opening the folder removes anything, and it replaces a run only if the user asked it to.
+claim never uses files except [Output.open, io.save, io.save_with]
+
+claim before Output.open(_, replace) {
+  any cli.read<Options>(_, _, _, _, _) returned options { replace == options.replace }
+}
+
 fn main() -> u8 {
   options = cli.read<Options>("meterbooks") catch e { return cli.report(e) }
   plan = options.plan() catch e { return cli.report(e) }

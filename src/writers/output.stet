@@ -40,6 +40,11 @@ pub fn Output.open(folder: Path, replace: Bool) -> Output {
     name == key_name or any remove_output(_, first) returned _ { first == key_name }
   }
 
+  // The key is removed even if it wasn't listed, in case a killed run's removal wasn't synced.
+  claim before remove_output(_, name) {
+    name == key_name or any is_from_a_run(_, checked) returned true { checked == name }
+  }
+
   io.make_folders(folder)
   lock = io.lock("{folder}/")
   earlier = io.list_names(folder).filter(name => is_output_name(name))
@@ -64,7 +69,7 @@ pub fn Output.open(folder: Path, replace: Bool) -> Output {
 // Goes by the file's first line. A save is all or nothing, so even a killed run's files have
 // theirs.
 fn is_from_a_run(folder: Path, name: Str) -> Bool {
-  path: Path = "{folder}/{name}"
+  path = path_in(folder, name)
   if io.stat(path)?.kind != :file { return false }
 
   var reader = io.reader(path)
@@ -80,10 +85,13 @@ fn first_line(name: Str) -> Str {
 // Each removal is on the disk before the next begins, so a power cut can't reorder them.
 fn remove_output(folder: Path, name: Str) {
   proved require is_output_name(name)
-  claim before io.remove(_, durable) { durable }
+  claim before io.remove(path, durable) { identical(path, path_in(folder, name)) and durable }
+  claim if succeeds { io.remove returned _ }
 
-  io.remove("{folder}/{name}")
+  io.remove(path_in(folder, name))
 }
+
+fn path_in(folder: Path, name: Str) -> Path { "{folder}/{name}" }
 
 fn is_output_name(name: Str) -> Bool {
   claim if result and name != "answer-key.csv" and name != "map.svg" {
@@ -104,10 +112,16 @@ pub fn Output.save_book(
   route_count: Count,
   fill: fn(fn([u8]) fails io.Error) fails io.Error,
 ) {
+  claim if succeeds { io.save_with returned _ }
+
   io.save_with("{@folder}/{book_name(route, route_count)}", add => fill(add))
 }
 
-pub fn Output.save_map(self, svg: Str) { io.save("{@folder}/{map_name}", svg) }
+pub fn Output.save_map(self, svg: Str) {
+  claim if succeeds { io.save returned _ }
+
+  io.save("{@folder}/{map_name}", svg)
+}
 
 // The key comes last, so this ends the run.
 pub fn Output.finish_with_key(take self, key: Str) { io.save("{@folder}/{key_name}", key) }
