@@ -290,6 +290,18 @@ test "--replace keeps a user's file that's named like a book" with scenarios {
   })
 }
 
+test "--replace keeps a user's file that only has a map's or a book's first line" with scenarios {
+  name = each("map.svg", "route-01.csv")
+  ending = each("", "\n")
+  with_tool(() => {
+    run_ok("old {old_town}")
+    template = "{saved("old/{name}").lines()[0]}{ending}"
+    write_file("out/{name}", template)
+    expect run_command("out {new_town} --replace").exit_code == 1
+    expect saved("out/{name}") == template
+  })
+}
+
 // Something of the user's that has, or is inside a folder that has, a name that a run might use.
 type Intruder = as_key | as_map | as_book(u32) | in_folder(u32)
 
