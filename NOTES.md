@@ -35,7 +35,7 @@
 5. The same seed and options give the same files, byte for byte.
 6. Usage changes smoothly from house to house and from month to month.
 7. An answer key never sits beside books from another run.
-8. No run removes or changes a file that didn't come from a run.
+8. No run removes or changes a file unless both its name and its first line are those of a run's.
 
 ## Other rules
 - The opening reading never has a fault.
@@ -61,6 +61,6 @@
   killed save left behind, and nothing else. The key is removed first and written last, so a folder
   without one holds an unfinished run.
 - A file with one of those names counts as a run's if it has the first line that a run gives it, with
-  any line ending or byte-order mark. So a book that was edited below that line, or copied to such a
-  name, is still removed. Anything else with such a name makes the run exit with 1 before it changes
-  the folder, even with `--replace`.
+  any line ending or byte-order mark, and more after that unless it's the key. So an edited book, or
+  your own readings under the books' header and such a name, are removed too. Anything else with such
+  a name makes the run exit with 1 before it changes the folder, even with `--replace`.

@@ -312,7 +312,16 @@ table Intruder.path(self) -> Text {
   :in_folder(number) => "route-{number.zero_pad(3)}.csv/notes"
 }
 
-test "no run removes or changes a file that no run wrote" (
+// Whether it's the same as the run's file of its kind in out/, apart from edits below its first
+// line.
+fn Intruder.is_edited_output(self, contents: [u8]) -> Bool {
+  if self is :in_folder(_) { return false }
+  genuine = saved(if self is :as_book(_) { "out/route-01.csv" } else { "out/{@path()}" })
+  lines = contents.utf8_lossy().trim_prefix("\u{feff}").lines()
+  lines.first() == genuine.lines()[0] and (self is :as_key or lines.size > 1)
+}
+
+test "no run removes or changes a file that didn't come from a run" (
   intruder: Intruder,
   contents: List<u8>,
   replace: Bool,
@@ -320,12 +329,28 @@ test "no run removes or changes a file that no run wrote" (
   flag = if replace { " --replace" } else { "" }
   with_tool(() => {
     run_ok("out {old_town}")
+    is_output = intruder.is_edited_output(contents)
     write_file("out/{intruder.path()}", contents)
     before = files_in("out")
 
     outcome = run_command("out {new_town}{flag}")
+    if is_output and replace {
+      run_ok("fresh {new_town}")
+      expect outcome.exit_code == 0 and names_in("out") == names_in("fresh")
+      expect files_in("out") == files_in("fresh")
+      return
+    }
+
     expect read_file_bytes("out/{intruder.path()}") == contents and files_in("out") == before
-    expect outcome.exit_code == 1 and outcome.stderr.contains("isn't from an earlier run")
+    advice = if is_output { "pass --replace" } else { "isn't from an earlier run" }
+    expect outcome.exit_code == 1 and outcome.stderr.contains(advice)
+  })
+}
+
+test "a run with no faults is replaced, though its key has no rows" with scenarios {
+  with_tool(() => {
+    run_ok("out --meters 6 {no_faults}")
+    run_ok("out {new_town} --replace")
   })
 }
 

@@ -74,7 +74,9 @@ fn is_from_a_run(folder: Path, name: Str) -> Bool {
 
   var reader = io.reader(path)
   line = reader.read_line(max_first_line) catch io.Error { reason: :too_large, .. } { return false }
-  line == first_line(name).bytes
+
+  // Only the key can end there, if the town has no faults.
+  line == first_line(name).bytes and (name == key_name or reader.next() is not none)
 }
 
 fn first_line(name: Str) -> Str {
