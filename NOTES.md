@@ -1,26 +1,13 @@
 # Notes
 
 ## Open questions about the spec
-- **What would a rollover give at a swapped reading's visit?** Any reading below the previous one
-  unwraps to some consumption below the register's size, so all of them count. A swapped reading is
-  therefore always above the previous reading, though it may be below the true one.
-- **May the book step down after a swap?** Yes. A swapped reading can be far too high, and the next
-  visit is read correctly. "Never decrease" is taken to be about correctly read visits. The other
-  choice would leave only swaps smaller than a month's usage, and no "bad high readings".
-  These steps are common: the default town's books have 66, beside 49 rollovers, and the key has no
-  row at their visits. Should a validator be given a row for them, or should they not happen?
-- **Does a stuck meter catch up?** No. Its register stands still, and later counts on from where it
-  stopped. What was used meanwhile is only in the answer key.
-- **Is a stuck run one fault, or one for each visit?** One. Its row in the key has its first and last
-  visit, and no other fault falls on any of its visits. The row's `true_consumption` adds up those
-  months, so unlike one month's it may be more than the register holds.
-- **What if a meter uses more over the span than its register holds?** It rolls over, whatever the
-  rollover rate. Each such rollover is in the key like any other.
-- **Should `--replace` keep the earlier run until the new one is whole?** It doesn't. It clears the
-  folder once the town is laid out, so a full disk, a kill or running out of memory after that leaves
-  neither run whole. Keeping it would need room for both.
-- **Should `--meters` have a limit?** It has none, as the spec gives none. With one, a mistyped size
-  could be refused at once, where now it runs until the memory or the disk is full.
+- **What makes a book or a key malformed?** A header or a cell that a run wouldn't write, or rows
+  that contradict each other, as listed under "Scoring" below. The key's dates and readings aren't
+  compared with the books', so a key that was copied in by hand from a like-sized town is scored. Nor
+  is a lost book noticed if no fault or finding is in it. Should either be refused?
+- **Which is "line N" if blank lines come before the header?** The line that an editor shows, so the
+  header is then not line 1. Blank lines count, and a row with a quoted line break is named by the
+  line that it starts on.
 
 ## Rules that must always hold
 1. Every injected fault is in the answer key once, with its meter, visit and kind, and the key has
@@ -36,8 +23,24 @@
 6. Usage changes smoothly from house to house and from month to month.
 7. An answer key never sits beside books from another run.
 8. No run removes or changes a file unless both its name and its first line are those of a run's.
+9. Every fault gets exactly one verdict, and the list agrees with the counts. A run's own key, given
+   as findings, catches everything with no false alarm.
+10. Reordering or repeating findings never changes the score.
+11. Scoring creates, changes and removes nothing, and never mixes two runs, even while another run
+    replaces the folder.
+12. Any town that the program can make can be scored.
 
 ## Other rules
+### Making a town
+- A swapped reading is always above the previous reading, since any lower one could be a rollover. It
+  may be below the true one.
+- A book may step down on the visit after a swap that was too high, and the key has no row there.
+- A stuck meter doesn't catch up. Its register stands still, and later counts on from where it
+  stopped. What was used meanwhile is only in the answer key.
+- A stuck run is one fault, with one row in the key. The row's `true_consumption` adds up its months,
+  so unlike one month's it may be more than the register holds.
+- A meter that uses more over the span than its register holds rolls over, whatever the rollover
+  rate. Each such rollover is in the key like any other.
 - The opening reading never has a fault.
 - The visits on both sides of a swap have no fault. A swap with no room moves to a later visit of its
   meter, or is dropped if there's none, so high swap rates fall short: at most every other reading.
@@ -60,7 +63,27 @@
 - `--replace` removes answer-key.csv, map.svg and each route-NN.csv, and any hidden file that a
   killed save left behind, and nothing else. The key is removed first and written last, so a folder
   without one holds an unfinished run.
+- `--replace` clears the folder once the town is laid out, so a full disk, a kill or running out of
+  memory after that leaves neither run whole.
 - A file with one of those names counts as a run's if it has the first line that a run gives it, with
   any line ending or byte-order mark, and more after that unless it's the key. So an edited book, or
   your own readings under the books' header and such a name, are removed too. Anything else with such
   a name makes the run exit with 1 before it changes the folder, even with `--replace`.
+
+### Scoring
+- A finding's meter and visit are plain digits, and leading zeros are allowed. Column names and kinds
+  are matched exactly, with their case and any spaces.
+- A row of findings is malformed if it has more or fewer cells than the header, or a stray quote. The
+  first row that's wrong is the one reported. A line of only spaces is blank.
+- An ignored column may be repeated, and may hold text in any encoding that extends ASCII.
+- The books are all the files with names like route-01.csv, and the name gives the route. A book or a
+  key may have any line ending that findings may, a byte-order mark, blank lines and quoted cells
+  below its header.
+- A book is malformed if it has no rows, if a meter's rows aren't together and in order from visit 0,
+  or if a meter is in another book too. A reading has as many digits as its register.
+- The key's rows may be in any order. It's malformed if two faults share a visit, if a rollover or a
+  swap covers several visits, or if a meter is on another route than its book's.
+- The visit after a swap counts among the sound visits.
+- `--min-caught` counts only the verdict `caught`, and doesn't round: 2 of 3 is under 67 percent.
+- Scoring waits for a run that's writing the folder, and a run waits until scoring has read the folder
+  and FINDINGS. So whatever writes FINDINGS into a pipe mustn't make a town in that folder.
