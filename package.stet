@@ -3,6 +3,7 @@ stet 55 sha384:26ddffcae810c9e652173bd82c143449b901fbec22662ef3d37be99e9c436ea6b
 folder src/town restricted
 folder src/usage restricted
 folder src/faults restricted
+folder src/scoring restricted
 folder src/writers trusted
 
 // All that this program may access. If its code needs more, stet check says what to add.
