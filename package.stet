@@ -5,8 +5,10 @@ folder src/usage restricted
 folder src/faults restricted
 folder src/scoring restricted
 folder src/writers trusted
+folder src/readers trusted
 
 // All that this program may access. If its code needs more, stet check says what to add.
 limits src/main.stet
   may edit $1
-  only src/writers/ may use files
+  only src/writers/ may use files except files.read
+  only src/writers/, src/readers/ may use files.read

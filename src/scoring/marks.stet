@@ -7,6 +7,8 @@ import faults/history { Kind }
 // one byte, since a town has one for each row of its books.
 pub type Marks { bits: u8 = 0 }
 
+pub Marks is Equal
+
 table bit(kind: Kind?) -> u8 {
   none            => 1
   some(:rollover) => 2

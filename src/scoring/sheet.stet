@@ -5,6 +5,8 @@ import faults/answers { Fault }
 import faults/history { Kind }
 import ./marks { Marks }
 
+pub data Finding { meter: Int, visit: Int, kind: Kind? }
+
 pub type Verdict = caught | misnamed | late | missed
 
 // Something that counts in a score. A fault's visit is its first.
@@ -15,6 +17,11 @@ data Visit { fault: Kind?, marks: Marks }
 
 // A meter's visits, from the opening one, with its faults and the findings so far.
 pub type Sheet { pub readonly route: Int, visits: List<Visit>, faults: List<Fault> }
+
+pub Sheet is Equal
+
+// A town's sheets, by meter number.
+pub type Sheets = Map<Int, Sheet>
 
 pub table Mismatch | message: Str {
   no_such_meter    | "the books have no such meter"
@@ -38,9 +45,14 @@ pub fn Sheet.add_fault(edit self, kind: Kind, first: Int, last: Int) fails Misma
   @faults.push(Fault { kind, first, last })
 }
 
-pub fn Sheet.add_finding(edit self, visit: Int, kind: Kind?) fails Mismatch {
+fn Sheet.add_finding(edit self, visit: Int, kind: Kind?) fails Mismatch {
   if not (0 <= visit < @visits.size) { fail Mismatch.no_such_visit }
   @visits[visit].marks.add(kind)
+}
+
+pub fn add_finding(edit sheets: Sheets, finding: Finding) fails Mismatch {
+  edit sheet = sheets.get(finding.meter) else fail Mismatch.no_such_meter
+  sheet.add_finding(finding.visit, finding.kind)
 }
 
 pub fn Sheet.sound_visit_count(self) -> Size { @visits.count(visit => visit.fault is none) }
