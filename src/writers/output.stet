@@ -8,7 +8,7 @@ import ./map
 import ./tables
 
 const map_name = "map.svg"
-const key_name = "answer-key.csv"
+pub const key_name = "answer-key.csv"
 
 // This many bytes are more than the first line of any of a run's files.
 const max_first_line = 1000
@@ -127,6 +127,31 @@ pub fn Output.save_map(self, svg: Str) {
 
 // The key comes last, so this ends the run.
 pub fn Output.finish_with_key(take self, key: Str) { io.save("{@folder}/{key_name}", key) }
+
+// A folder that's being read. No run can change it until this is dropped.
+pub type Finished { folder: Path, lock: io.Lock, pub readonly book_names: List<Text> }
+
+// The folder doesn't hold a whole run.
+pub type Unfinished = no_key | no_books
+
+// Waits for any run that's writing the folder, and checks the first lines of the key and the books.
+pub fn Finished.open(folder: Path) -> Finished {
+  lock = io.lock("{folder}/", shared: true)
+  names = io.list_names(folder).filter(name => is_output_name(name) and name != map_name)
+  book_names = names.filter(name => name != key_name)
+  if not names.has(key_name) { fail Unfinished.no_key }
+  if book_names.is_empty() { fail Unfinished.no_books }
+  for name in names {
+    if not is_from_a_run(folder, name) { fail Foreign { name } }
+  }
+
+  Finished { folder, lock, book_names }
+}
+
+pub fn Finished.path(self, name: Str) -> Path { path_in(@folder, name) }
+
+// The number in a book's name, as it's written there.
+pub fn route_digits(book: Str) -> Str { book.trim_prefix("route-").trim_suffix(".csv") }
 
 // The numbers are padded so that the books sort in order.
 fn book_name(route: Count, route_count: Count) -> Text {
