@@ -9,6 +9,7 @@ folder src/readers trusted
 
 // All that this program may access. If its code needs more, stet check says what to add.
 limits src/main.stet
+  may read $--score
   may edit $1
   only src/writers/ may use files except files.read
   only src/writers/, src/readers/ may use files.read

@@ -10,60 +10,100 @@ import town/streets { Count }
 import usage/model { Typical }
 import writers/output { Foreign, Occupied, Output }
 import ./generate { Plan }
+import ./score
+
+// A town's options are optional, so that one that comes with --score is noticed even if it has its
+// default value.
+const default_meters = 1200
+const default_routes = 6
+const default_widths: List<Digits> = [4, 5, 6]
+const default_usage = 120
 
 // Writes a made-up town's meter-reading books into FOLDER, with a map and an answer key.
+// With --score, it marks a validator's findings against the books and key in FOLDER instead.
 data Options {
   folder: cli.File,
-  seed: u64 = 1,               // the same seed gives the same files
-  meters: Count = 1200,        // the size of the town
-  routes: Count = 6,           // each route gets a book
-  digits: List<Digits>,        // a register width in the mix, which is 4, 5 and 6 by default
-  usage: Typical = 120,        // a typical household's units in a month
-  start: Season = :spring,     // the first season
-  year: time.Year = 2025,      // the year in which it begins
-  seasons: Count = 8,          // the span, with three visits in each season
-  rollover_rate: Rate = 0.05,  // the share of meters that roll over
-  swap_rate: Rate = 0.005,     // the share of readings with two digits swapped
-  stuck_rate: Rate = 0.03,     // the share of meters that stick for 3 to 6 visits
-  replace: Bool,               // replace the files of an earlier run in FOLDER
-} where routes <= meters, "--routes is more than --meters, and each route needs a meter"
+  seed: u64?,            // the same seed gives the same files (1 by default)
+  meters: Count?,        // the size of the town (1200 by default)
+  routes: Count?,        // each route gets a book (6 by default)
+  digits: List<Digits>,  // a register width in the mix, which is 4, 5 and 6 by default
+  usage: Typical?,       // a typical household's units in a month (120 by default)
+  start: Season?,        // the first season (spring by default)
+  year: time.Year?,      // the year in which it begins (2025 by default)
+  seasons: Count?,       // the span, with three visits in each season (8 by default)
+  rollover_rate: Rate?,  // the share of meters that roll over (0.05 by default)
+  swap_rate: Rate?,      // the share of readings with two digits swapped (0.005 by default)
+  stuck_rate: Rate?,     // the share of meters that stick for 3 to 6 visits (0.03 by default)
+  replace: Bool,         // replace the files of an earlier run in FOLDER
+  score: cli.File?,      // score this CSV file, which has the columns meter, visit and maybe kind
+}
+  where score is not none or (routes else default_routes) <= (meters else default_meters),
+    "--routes is more than --meters, and each route needs a meter"
 
 Options is cli.Cli {
   folder as "FOLDER",
   start as "--start",
   rollover_rate as "--rollover-rate RATE",
   swap_rate as "--swap-rate RATE",
-  stuck_rate as "--stuck-rate RATE"
+  stuck_rate as "--stuck-rate RATE",
+  score as "--score FINDINGS"
 }
 
-const default_widths: List<Digits> = [4, 5, 6]
+// Refuses a mix of the options that make a town and those that score one.
+fn Options.check_mode(self) {
+  making: List<(Literal, Bool)> = [
+    ("--seed", @seed is not none),
+    ("--meters", @meters is not none),
+    ("--routes", @routes is not none),
+    ("--digits", not @digits.is_empty()),
+    ("--usage", @usage is not none),
+    ("--start", @start is not none),
+    ("--year", @year is not none),
+    ("--seasons", @seasons is not none),
+    ("--rollover-rate", @rollover_rate is not none),
+    ("--swap-rate", @swap_rate is not none),
+    ("--stuck-rate", @stuck_rate is not none),
+    ("--replace", @replace),
+  ]
+  for (name, is_given) in making {
+    if is_given and @score is not none {
+      fail cli.invalid("meterbooks", "{name} can't be used with --score, which makes no town")
+    }
+  }
+}
 
 fn Options.plan(self) -> Plan uses nothing {
   claim if succeeds { generate.has_room(result) }
   claim if succeeds {
-    result.typical == @usage and (@digits.is_empty() or result.widths == @digits)
+    result.typical == (@usage else default_usage)
+      and (@digits.is_empty() or result.widths == @digits)
   }
 
+  typical = @usage else default_usage
   widths = if @digits.is_empty() { default_widths } else { @digits }
   for digits in widths {
-    if not generate.is_wide_enough(digits, @usage) {
+    if not generate.is_wide_enough(digits, typical) {
       fail cli.invalid(
         "meterbooks",
-        "a month at --usage {@usage} may not fit in {digits} digits: raise --digits or lower --usage",
+        "a month at --usage {typical} may not fit in {digits} digits: raise --digits or lower --usage",
       )
     }
   }
 
-  span = Calendar.of(@start, @year, @seasons)
+  span = Calendar.of(@start else :spring, @year else 2025, @seasons else 8)
     else fail cli.invalid("meterbooks", "--year and --seasons go past the year 9999")
   Plan {
-    seed: @seed,
-    meter_count: @meters,
-    route_count: @routes,
+    seed: @seed else 1,
+    meter_count: @meters else default_meters,
+    route_count: @routes else default_routes,
     widths,
     calendar: span,
-    typical: @usage,
-    rates: Rates { rollover: @rollover_rate, swap: @swap_rate, stuck: @stuck_rate },
+    typical,
+    rates: Rates {
+      rollover: @rollover_rate else 0.05,
+      swap: @swap_rate else 0.005,
+      stuck: @stuck_rate else 0.03,
+    },
   }
 }
 
@@ -80,7 +120,7 @@ fn summary(plan: Plan, faults: [Kind]) -> Text {
 claim before Output.open(_, _) { routes.divide returned _ }
 
 // Only opening the folder removes anything, and it replaces a run only if the user asked it to.
-claim never uses files except [Output.open, io.save, io.save_with]
+claim never uses files except [Output.open, io.save, io.save_with, files.read, io.lock]
 
 claim before Output.open(_, replace) {
   any cli.read<Options>(_, _, _, _, _) returned options { replace == options.replace }
@@ -88,6 +128,9 @@ claim before Output.open(_, replace) {
 
 fn main() -> u8 {
   options = cli.read<Options>("meterbooks") catch e { return cli.report(e) }
+  options.check_mode() catch e { return cli.report(e) }
+  if options.score is some(findings) { return score.run(options.folder.path(), findings.path()) }
+
   plan = options.plan() catch e { return cli.report(e) }
   town = generate.lay_out(plan)
   faults = generate.write_town(town, Output.open(options.folder.path(), options.replace)) catch e {

@@ -1,0 +1,37 @@
+// The command that marks a validator's findings against a run's books and key.
+import io
+import readers/books
+import readers/findings
+import readers/rows { Malformed }
+import scoring/sheet { Sheets }
+import scoring/totals { Totals }
+import writers/output { Finished, Foreign, Unfinished }
+import writers/report
+
+// Returns the exit code.
+pub fn run(folder: Path, findings_file: Path) -> u8 {
+  sheets = read_marked(folder, findings_file) catch e {
+    return match e {
+      Unfinished(:no_key) => io.report(1, "meterbooks: the folder has no answer key")
+      Unfinished(:no_books) => io.report(1, "meterbooks: the folder has no books")
+      Foreign(foreign) => io.report(1, "meterbooks: {foreign.name} isn't as a run writes it")
+      Malformed(malformed) => io.report(1, "meterbooks: {malformed}")
+      io.Error(reason) => io.report(1, "meterbooks: {reason}")
+    }
+  }
+
+  io.write_stdout(report.summary(Totals.of(sheets))) catch e {
+    return io.report(1, "meterbooks: {e}")
+  }
+
+  0
+}
+
+// The folder stays locked while the findings are read, since they may be its own key or a book.
+fn read_marked(folder: Path, findings_file: Path) -> Sheets {
+  finished = Finished.open(folder)
+  var sheets = books.read(finished)
+  findings.read_onto(edit sheets, findings_file)
+  _ = take finished
+  sheets
+}

@@ -1,0 +1,118 @@
+// These tests run the real main on a simulated machine.
+import server/scenarios { CommandResult, run_command, write_file }
+import ./main
+import ./sample
+
+fn with_sample(findings_text: Str, scene: fn()) {
+  scenarios.run(main.main, autostart: false, () => {
+    write_file("town/route-01.csv", sample.first_book)
+    write_file("town/route-02.csv", sample.second_book)
+    write_file("town/answer-key.csv", sample.key)
+    write_file("findings.csv", findings_text)
+    scene()
+  })
+}
+
+fn scored(options: Str = "") -> CommandResult { run_command("--score findings.csv {options} town") }
+
+const perfect_score = """
+  rollover: caught 2, misnamed 0, late 0, missed 0, of 2
+  swap: caught 4, misnamed 0, late 0, missed 0, of 4
+  stuck: caught 2, misnamed 0, late 0, missed 0, of 2
+  false alarms: 0 of 27
+
+  """
+
+const naive_score = """
+  rollover: caught 2, misnamed 0, late 0, missed 0, of 2
+  swap: caught 0, misnamed 0, late 0, missed 4, of 4
+  stuck: caught 2, misnamed 0, late 0, missed 0, of 2
+  false alarms: 2 of 27
+
+  """
+
+const mixed_score = """
+  rollover: caught 0, misnamed 1, late 0, missed 1, of 2
+  swap: caught 1, misnamed 0, late 2, missed 1, of 4
+  stuck: caught 1, misnamed 1, late 0, missed 0, of 2
+  false alarms: 4 of 27
+
+  """
+
+// These have no kinds, and come from a spreadsheet.
+const exported_findings = "\u{feff}visit,why,meter\r\n5,\"drop, near the top\",1\r\n\r\n"
+  + "\"2\",\"a \"\"huge\"\" jump\",\"3\"\r\n6,too high,4\r\n7,drop,4\r\n8,low,1\r\n"
+  + "3,no use,4\r\n3,no use,4\r\n6,high,2\r\n"
+
+const exported_score = """
+  rollover: caught 1, misnamed 0, late 0, missed 1, of 2
+  swap: caught 2, misnamed 0, late 1, missed 1, of 4
+  stuck: caught 1, misnamed 0, late 0, missed 1, of 2
+  false alarms: 1 of 27
+
+  """
+
+test "it prints each kind's verdicts, and the false alarms" with scenarios {
+  for (given, stdout) in [
+    (sample.key, perfect_score),
+    (sample.naive_findings, naive_score),
+    (sample.mixed_findings, mixed_score),
+    (exported_findings, exported_score),
+  ] {
+    with_sample(given, () => { expect scored() == CommandResult { stdout } })
+  }
+}
+
+fn check_refused(arguments: Str, exit_code: Int, message: Str) {
+  outcome = run_command(arguments)
+  expect outcome.stdout == "" and outcome.exit_code == exit_code
+  expect outcome.stderr.contains(message)
+}
+
+test "findings that can't be used are refused" with scenarios {
+  with_sample("meter,visit,kind\n1,5,rollover\n3,10,swap\n4,6,swap\n", () => {
+    check_refused("--score findings.csv town", 1, "line 3: the books have no such visit")
+    check_refused("--score lost.csv town", 1, "no such file")
+    check_refused("--score town town", 1, "folder")
+  })
+}
+
+test "a folder that doesn't hold a whole run is refused" with scenarios {
+  with_sample("meter,visit\n", () => {
+    check_refused("--score findings.csv nowhere", 1, "no such file")
+    write_file("keyless/route-01.csv", sample.first_book)
+    write_file("keyless/route-02.csv", sample.second_book)
+    check_refused("--score findings.csv keyless", 1, "has no answer key")
+    write_file("part/answer-key.csv", sample.key)
+    check_refused("--score findings.csv part", 1, "has no books")
+    write_file("part/route-01.csv", sample.first_book)
+    check_refused("--score findings.csv part", 1, "line 5: the books have no such meter")
+    write_file("town/route-2024.csv", "mine")
+    check_refused("--score findings.csv town", 1, "route-2024.csv isn't as a run writes it")
+  })
+}
+
+test "an option that makes a town is refused, even with its default value" with scenarios {
+  options = [
+    "--seed 1",
+    "--meters 1200",
+    "--meters 1",
+    "--routes 6",
+    "--digits 4",
+    "--usage 120",
+    "--start spring",
+    "--year 2025",
+    "--seasons 8",
+    "--rollover-rate 0.05",
+    "--swap-rate 0.005",
+    "--stuck-rate 0.03",
+    "--replace",
+  ]
+  with_sample(
+    "meter,visit\n",
+    () => for option in options {
+      message = "{option.cut(' ').0} can't be used with --score"
+      check_refused("--score findings.csv {option} town", 2, message)
+    },
+  )
+}
