@@ -36,6 +36,7 @@ data Options {
   stuck_rate: Rate?,     // the share of meters that stick for 3 to 6 visits (0.03 by default)
   replace: Bool,         // replace the files of an earlier run in FOLDER
   score: cli.File?,      // score this CSV file, which has the columns meter, visit and maybe kind
+  list: Bool,            // with --score, list the faults that weren't caught and the false alarms
 }
   where score is not none or (routes else default_routes) <= (meters else default_meters),
     "--routes is more than --meters, and each route needs a meter"
@@ -70,6 +71,8 @@ fn Options.check_mode(self) {
       fail cli.invalid("meterbooks", "{name} can't be used with --score, which makes no town")
     }
   }
+
+  if @list and @score is none { fail cli.invalid("meterbooks", "--list needs --score") }
 }
 
 fn Options.plan(self) -> Plan uses nothing {
@@ -129,7 +132,9 @@ claim before Output.open(_, replace) {
 fn main() -> u8 {
   options = cli.read<Options>("meterbooks") catch e { return cli.report(e) }
   options.check_mode() catch e { return cli.report(e) }
-  if options.score is some(findings) { return score.run(options.folder.path(), findings.path()) }
+  if options.score is some(findings) {
+    return score.run(options.folder.path(), findings.path(), options.list)
+  }
 
   plan = options.plan() catch e { return cli.report(e) }
   town = generate.lay_out(plan)

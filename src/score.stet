@@ -9,7 +9,7 @@ import writers/output { Finished, Foreign, Unfinished }
 import writers/report
 
 // Returns the exit code.
-pub fn run(folder: Path, findings_file: Path) -> u8 {
+pub fn run(folder: Path, findings_file: Path, as_list: Bool) -> u8 {
   sheets = read_marked(folder, findings_file) catch e {
     return match e {
       Unfinished(:no_key) => io.report(1, "meterbooks: the folder has no answer key")
@@ -20,7 +20,9 @@ pub fn run(folder: Path, findings_file: Path) -> u8 {
     }
   }
 
-  io.write_stdout(report.summary(Totals.of(sheets))) catch e {
+  io.with_stdout(add => {
+    if as_list { report.list(sheets, add) } else { add(report.summary(Totals.of(sheets))) }
+  }) catch e {
     return io.report(1, "meterbooks: {e}")
   }
 

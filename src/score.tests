@@ -116,3 +116,39 @@ test "an option that makes a town is refused, even with its default value" with 
     },
   )
 }
+
+const mixed_list = """
+  route,meter,visit,kind,verdict
+  1,1,5,rollover,misnamed
+  1,1,7,swap,late
+  1,2,0,,false alarm
+  1,2,2,rollover,missed
+  1,2,3,,false alarm
+  2,3,8,,false alarm
+  2,3,9,swap,missed
+  2,4,1,stuck,misnamed
+  2,4,6,swap,late
+  2,4,7,,false alarm
+
+  """
+
+test "--list has the faults that weren't caught, and the false alarms" with scenarios {
+  with_sample(sample.mixed_findings, () => {
+    expect scored("--list") == CommandResult { stdout: mixed_list }
+    write_file("findings.csv", sample.key)
+    expect scored("--list") == CommandResult { stdout: "route,meter,visit,kind,verdict\n" }
+  })
+}
+
+test "--list goes by meter number, wherever the meter is in the books" with scenarios {
+  with_sample("meter,visit\n10,0\n2,9\n2,0\n", () => {
+    write_file("town/route-01.csv", sample.first_book.replace("\n1,", "\n10,"))
+    write_file("town/answer-key.csv", sample.key.lines()[0])
+    expect scored("--list").stdout.lines()[1..]
+      == ["1,2,0,,false alarm", "1,2,9,,false alarm", "1,10,0,,false alarm"]
+  })
+}
+
+test "an option for scoring needs --score" with scenarios {
+  with_sample("", () => check_refused("--list new", 2, "--list needs --score"))
+}

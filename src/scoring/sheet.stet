@@ -69,6 +69,11 @@ pub fn Sheet.entries(self) -> List<Entry> {
   entries
 }
 
+// The entries without the faults that were caught.
+pub fn Sheet.mistakes(self) -> List<Entry> {
+  @entries().filter(entry => entry.outcome is not :fault(_, :caught))
+}
+
 fn Sheet.verdict(self, fault: Fault) -> Verdict {
   own = @visits[fault.first..fault.last + 1]
   if own.any(visit => visit.marks.names_other_than(fault.kind)) { return :misnamed }

@@ -1,7 +1,9 @@
 // The text of a score.
 pub module
 
+import io
 import faults/history { Kind }
+import scoring/sheet { Entry, Sheets }
 import scoring/totals { Totals }
 
 pub fn summary(score: Totals) -> Text {
@@ -13,4 +15,22 @@ pub fn summary(score: Totals) -> Text {
   }
 
   text + "false alarms: {score.false_alarms} of {score.sound_visits}\n"
+}
+
+// Writes CSV, by meter and then by visit. No cell needs quotes.
+pub fn list(sheets: Sheets, add: fn([u8]) fails io.Error) {
+  add("route,meter,visit,kind,verdict\n")
+  for meter in sheets.keys().sorted() {
+    own = sheets.get(meter) else panic("that's one of the keys")
+    for entry in own.mistakes() {
+      add("{own.route},{meter},{entry.visit},{kind_and_verdict(entry)}\n")
+    }
+  }
+}
+
+fn kind_and_verdict(entry: Entry) -> Text {
+  match entry.outcome {
+    :fault(kind, verdict) => "{kind.name},{verdict.name}"
+    :false_alarm => ",false alarm"
+  }
 }
