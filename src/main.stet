@@ -4,6 +4,7 @@ import time
 import faults/history { Kind }
 import faults/inject { Rate, Rates }
 import faults/register { Digits }
+import scoring/limits { AlarmCount, Limits, Percent }
 import town/calendar { Calendar, Season }
 import town/routes
 import town/streets { Count }
@@ -23,20 +24,22 @@ const default_usage = 120
 // With --score, it marks a validator's findings against the books and key in FOLDER instead.
 data Options {
   folder: cli.File,
-  seed: u64?,            // the same seed gives the same files (1 by default)
-  meters: Count?,        // the size of the town (1200 by default)
-  routes: Count?,        // each route gets a book (6 by default)
+  seed: u64?,  // the same seed gives the same files (1 by default)
+  meters: Count?,  // the size of the town (1200 by default)
+  routes: Count?,  // each route gets a book (6 by default)
   digits: List<Digits>,  // a register width in the mix, which is 4, 5 and 6 by default
-  usage: Typical?,       // a typical household's units in a month (120 by default)
-  start: Season?,        // the first season (spring by default)
-  year: time.Year?,      // the year in which it begins (2025 by default)
-  seasons: Count?,       // the span, with three visits in each season (8 by default)
+  usage: Typical?,  // a typical household's units in a month (120 by default)
+  start: Season?,  // the first season (spring by default)
+  year: time.Year?,  // the year in which it begins (2025 by default)
+  seasons: Count?,  // the span, with three visits in each season (8 by default)
   rollover_rate: Rate?,  // the share of meters that roll over (0.05 by default)
-  swap_rate: Rate?,      // the share of readings with two digits swapped (0.005 by default)
-  stuck_rate: Rate?,     // the share of meters that stick for 3 to 6 visits (0.03 by default)
-  replace: Bool,         // replace the files of an earlier run in FOLDER
-  score: cli.File?,      // score this CSV file, which has the columns meter, visit and maybe kind
-  list: Bool,            // with --score, list the faults that weren't caught and the false alarms
+  swap_rate: Rate?,  // the share of readings with two digits swapped (0.005 by default)
+  stuck_rate: Rate?,  // the share of meters that stick for 3 to 6 visits (0.03 by default)
+  replace: Bool,  // replace the files of an earlier run in FOLDER
+  score: cli.File?,  // score this CSV file, which has the columns meter, visit and maybe kind
+  list: Bool,  // with --score, list the faults that weren't caught and the false alarms
+  min_caught: Percent?,  // with --score, exit with 3 if under P percent of any kind were caught
+  max_false_alarms: AlarmCount?,  // with --score, exit with 3 if there are over N false alarms
 }
   where score is not none or (routes else default_routes) <= (meters else default_meters),
     "--routes is more than --meters, and each route needs a meter"
@@ -47,7 +50,8 @@ Options is cli.Cli {
   rollover_rate as "--rollover-rate RATE",
   swap_rate as "--swap-rate RATE",
   stuck_rate as "--stuck-rate RATE",
-  score as "--score FINDINGS"
+  score as "--score FINDINGS",
+  min_caught as "--min-caught P"
 }
 
 // Refuses a mix of the options that make a town and those that score one.
@@ -72,7 +76,14 @@ fn Options.check_mode(self) {
     }
   }
 
-  if @list and @score is none { fail cli.invalid("meterbooks", "--list needs --score") }
+  scoring: List<(Literal, Bool)> = [
+    ("--list", @list),
+    ("--min-caught", @min_caught is not none),
+    ("--max-false-alarms", @max_false_alarms is not none),
+  ]
+  for (name, is_given) in scoring {
+    if is_given and @score is none { fail cli.invalid("meterbooks", "{name} needs --score") }
+  }
 }
 
 fn Options.plan(self) -> Plan uses nothing {
@@ -133,7 +144,8 @@ fn main() -> u8 {
   options = cli.read<Options>("meterbooks") catch e { return cli.report(e) }
   options.check_mode() catch e { return cli.report(e) }
   if options.score is some(findings) {
-    return score.run(options.folder.path(), findings.path(), options.list)
+    demands = Limits { min_caught: options.min_caught, max_false_alarms: options.max_false_alarms }
+    return score.run(options.folder.path(), findings.path(), options.list, demands)
   }
 
   plan = options.plan() catch e { return cli.report(e) }

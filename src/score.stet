@@ -3,13 +3,14 @@ import io
 import readers/books
 import readers/findings
 import readers/rows { Malformed }
+import scoring/limits { Limits }
 import scoring/sheet { Sheets }
 import scoring/totals { Totals }
 import writers/output { Finished, Foreign, Unfinished }
 import writers/report
 
 // Returns the exit code.
-pub fn run(folder: Path, findings_file: Path, as_list: Bool) -> u8 {
+pub fn run(folder: Path, findings_file: Path, as_list: Bool, demands: Limits) -> u8 {
   sheets = read_marked(folder, findings_file) catch e {
     return match e {
       Unfinished(:no_key) => io.report(1, "meterbooks: the folder has no answer key")
@@ -20,13 +21,16 @@ pub fn run(folder: Path, findings_file: Path, as_list: Bool) -> u8 {
     }
   }
 
+  score = Totals.of(sheets)
   io.with_stdout(add => {
-    if as_list { report.list(sheets, add) } else { add(report.summary(Totals.of(sheets))) }
+    if as_list { report.list(sheets, add) } else { add(report.summary(score)) }
   }) catch e {
     return io.report(1, "meterbooks: {e}")
   }
 
-  0
+  failures = demands.failures(score)
+  for failure in failures { Log.line("meterbooks: {report.explain(failure, score)}") }
+  if failures.is_empty() { 0 } else { 3 }
 }
 
 // The folder stays locked while the findings are read, since they may be its own key or a book.

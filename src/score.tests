@@ -150,5 +150,54 @@ test "--list goes by meter number, wherever the meter is in the books" with scen
 }
 
 test "an option for scoring needs --score" with scenarios {
-  with_sample("", () => check_refused("--list new", 2, "--list needs --score"))
+  with_sample(
+    "",
+    () => for option in ["--list", "--min-caught 0", "--max-false-alarms 0"] {
+      check_refused("{option} new", 2, "{option.cut(' ').0} needs --score")
+    },
+  )
+}
+
+test "a score that's right on its limits passes" with scenarios {
+  with_sample(exported_findings, () => {
+    expect scored("--min-caught 50 --max-false-alarms 1")
+      == CommandResult { stdout: exported_score }
+    expect run_command("--score town/answer-key.csv --min-caught 100 --max-false-alarms 0 town")
+      == CommandResult { stdout: perfect_score }
+  })
+}
+
+test "a score that fails a limit is printed as usual, and exits with 3" with scenarios {
+  with_sample(sample.naive_findings, () => {
+    expect scored("--max-false-alarms 1") == CommandResult {
+      exit_code: 3,
+      stdout: naive_score,
+      stderr: "meterbooks: --max-false-alarms 1 failed: found 2\n",
+    }
+
+    write_file("findings.csv", sample.mixed_findings)
+    expect scored("--min-caught 1") == CommandResult {
+      exit_code: 3,
+      stdout: mixed_score,
+      stderr: "meterbooks: --min-caught 1 failed for rollover: caught 0 of 2\n",
+    }
+
+    expect scored("--list --min-caught 26 --max-false-alarms 0") == CommandResult {
+      exit_code: 3,
+      stdout: mixed_list,
+      stderr: "meterbooks: --min-caught 26 failed for rollover: caught 0 of 2\n"
+        + "meterbooks: --min-caught 26 failed for swap: caught 1 of 4\n"
+        + "meterbooks: --max-false-alarms 0 failed: found 4\n",
+    }
+  })
+}
+
+test "a limit that's out of range is refused" with scenarios {
+  options = ["--min-caught 101", "--min-caught -1", "--min-caught 50.5", "--max-false-alarms -1"]
+  with_sample(
+    sample.key,
+    () => for option in options {
+      check_refused("--score findings.csv {option} town", 2, option.cut(' ').0)
+    },
+  )
 }

@@ -3,6 +3,7 @@ pub module
 
 import io
 import faults/history { Kind }
+import scoring/limits { Failure }
 import scoring/sheet { Entry, Sheets }
 import scoring/totals { Totals }
 
@@ -32,5 +33,15 @@ fn kind_and_verdict(entry: Entry) -> Text {
   match entry.outcome {
     :fault(kind, verdict) => "{kind.name},{verdict.name}"
     :false_alarm => ",false alarm"
+  }
+}
+
+pub fn explain(failure: Failure, score: Totals) -> LogLine {
+  match failure {
+    :too_few_caught(kind, percent) => {
+      tally = score.tally(kind)
+      "--min-caught {percent} failed for {kind.name}: caught {tally.caught} of {tally.fault_count()}"
+    }
+    :too_many_false_alarms(most) => "--max-false-alarms {most} failed: found {score.false_alarms}"
   }
 }
