@@ -1,10 +1,12 @@
 // These tests run the real main on a simulated machine.
 import csv
+import random
 import server/scenarios {
   CommandResult, check_concurrent, read_file, read_file_bytes, run_command, write_file,
 }
 import usage/model { Typical }
 import ./audit
+import ./examiner { Flag }
 import ./survey { House }
 
 fn with_tool(scene: fn()) {
@@ -405,5 +407,58 @@ test "nothing of a killed run is left once it has been replaced" with scenarios 
 
     run_ok("out {new_town} --replace")
     expect names_in("out") == ["answer-key.csv", "map.svg", "route-01.csv", "route-02.csv"]
+  })
+}
+
+fn check_score(findings: Str, flags: [Flag]) {
+  (counts, list) = examiner.examine(books_in("out", 3), saved("out/answer-key.csv"), flags)
+  expect run_command("--score {findings} out") == CommandResult { stdout: counts }
+  expect run_command("--score {findings} --list out") == CommandResult { stdout: list }
+}
+
+fn write_findings(flags: [Flag]) {
+  rows = flags.map(flag => "{flag.kind},{flag.meter},{flag.visit}\n")
+  write_file("found.csv", "kind,meter,visit\n{rows.join("")}")
+}
+
+test "a score is the examiner's, however the findings are ordered or repeated" (
+  seed: u64,
+  town: Town,
+  flag_count: u8,
+) with scenarios {
+  with_tool(() => {
+    run_ok("out --seed {seed} --meters 11 --routes 3 {town.options}")
+    rows = books_in("out", 3).flat_map(book => csv.decode<audit.BookRow>(book, ','))
+    var rng = random.new(seed), flags = List<Flag>()
+    for _ in 0..flag_count {
+      row = rows[rng.below(rows.size)]
+      kind = ["", "rollover", "swap", "stuck"][rng.below(4)]
+      flags.push(Flag { meter: row.meter, visit: row.visit, kind })
+    }
+
+    write_findings(flags)
+    check_score("found.csv", flags)
+
+    var jumbled = flags + flags.first_items(flags.size / 2)
+    rng.shuffle(edit jumbled)
+    write_findings(jumbled)
+    check_score("found.csv", flags)
+  })
+}
+
+test "a run's own key is a perfect score" (seed: u64, town: Town) with scenarios {
+  with_tool(() => {
+    run_ok("out --seed {seed} --meters 11 --routes 3 {town.options}")
+    expect run_command("--score out/answer-key.csv --list --min-caught 100 out")
+      == CommandResult { stdout: "route,meter,visit,kind,verdict\n" }
+  })
+}
+
+test "a town with no faults passes any --min-caught, and its book will do as findings"
+    with scenarios {
+  with_tool(() => {
+    run_ok("out --meters 3 --routes 3 --seasons 1 {no_faults}")
+    run_ok("--score out/route-02.csv --min-caught 100 out")
+    check_score("out/route-02.csv", List.filled_by(4, visit => Flag { meter: 2, visit, kind: "" }))
   })
 }
