@@ -462,3 +462,32 @@ test "a town with no faults passes any --min-caught, and its book will do as fin
     check_score("out/route-02.csv", List.filled_by(4, visit => Flag { meter: 2, visit, kind: "" }))
   })
 }
+
+test "scoring never mixes two runs, even with the folder's own key as findings" with scenarios {
+  set_time_limit(120s)
+  scoring = "--score {each("out/answer-key.csv", "out/route-01.csv")} out"
+  is_scoring_first = each(true, false)
+  replacing = "out {new_town} --replace"
+  with_tool(() => {
+    run_ok("out {old_town}")
+    if is_scoring_first {
+      check_concurrent(scoring, replacing)
+    } else {
+      check_concurrent(replacing, scoring)
+    }
+  })
+}
+
+test "whatever fails, scoring changes nothing, and is right if it succeeds" with scenarios {
+  with_tool(() => {
+    run_ok("out {old_town}")
+    before = scenarios.main_host().edit_disk(disk => disk.files)
+    expected = run_command("--score out/route-01.csv out")
+    simulate(() => {
+      outcome = run_command("--score out/route-01.csv out")
+      expect outcome.exit_code != 0 or outcome.stdout == expected.stdout
+    })
+
+    expect scenarios.main_host().edit_disk(disk => disk.files) == before
+  })
+}

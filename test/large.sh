@@ -3,7 +3,7 @@
 set -eu
 
 # Checks that the books have this many readings, that the key has a rollover or a swap before each
-# drop in them, and that it has a stuck run for each repeat.
+# drop in them, and that it has a stuck run for each repeat. Then scores the town.
 check() {
   awk -F, -v expected="$2" '
     FNR == 1 { next }
@@ -22,6 +22,15 @@ check() {
     }
     END { if (wrong || readings != expected) { print wrong + 0, "wrong of", readings; exit 1 } }
   ' "$1/answer-key.csv" "$1"/route-*.csv
+
+  # The key catches everything, and flagging every row makes a false alarm of each sound one.
+  "$PROGRAM" --score "$1/answer-key.csv" --min-caught 100 --max-false-alarms 0 "$1" >score
+  sound=$(awk -F, -v rows="$2" 'NR > 1 { rows -= $4 - $3 + 1 } END { print rows }' "$1/answer-key.csv")
+  test "$(tail -n 1 score)" = "false alarms: 0 of $sound"
+  awk -F, 'NR == 1 { print "meter,visit,kind" } FNR > 1 { print $1 "," $5 ",stuck" }' \
+    "$1"/route-*.csv >all.csv
+  "$PROGRAM" --score all.csv --list "$1" >list
+  test "$(grep -c 'false alarm' list)" -eq "$sound"
   rm -r "$1"
 }
 

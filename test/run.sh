@@ -27,3 +27,21 @@ for meters in 1000000000000000 9223372036854775807; do
   diff -r town again
   test ! -e huge
 done
+
+# Findings may come through a pipe. Scoring leaves the folder as it was, and doesn't make one.
+cat town/answer-key.csv | "$PROGRAM" --score /dev/stdin --min-caught 100 --max-false-alarms 0 town
+diff -r town again
+status=0
+"$PROGRAM" --score town/answer-key.csv nowhere 2>/dev/null || status=$?
+test $status -eq 1
+test ! -e nowhere
+
+# While the folder is replaced again and again, its own key always has a perfect score.
+(for seed in $(seq 20); do "$PROGRAM" other --replace --seed "$seed" >/dev/null; done) &
+status=0
+for _ in $(seq 40); do
+  "$PROGRAM" --score other/answer-key.csv --min-caught 100 --max-false-alarms 0 other >/dev/null ||
+    status=$?
+done
+wait $!
+test $status -eq 0
