@@ -9,7 +9,7 @@ import town/calendar { Calendar, Season }
 import town/routes
 import town/streets { Count }
 import usage/model { Typical }
-import writers/output { Foreign, Occupied, Output }
+import writers/output { Finished, Foreign, Occupied, Output }
 import ./generate { Plan }
 import ./score
 
@@ -134,10 +134,15 @@ fn summary(plan: Plan, faults: [Kind]) -> Text {
 claim before Output.open(_, _) { routes.divide returned _ }
 
 // Only opening the folder removes anything, and it replaces a run only if the user asked it to.
-claim never uses files except [Output.open, io.save, io.save_with, files.read, io.lock]
+claim never uses files except [Output.open, io.save, io.save_with, files.read, Finished.open]
 
 claim before Output.open(_, replace) {
   any cli.read<Options>(_, _, _, _, _) returned options { replace == options.replace }
+}
+
+// A command that scores never opens the folder for writing.
+claim before Output.open(_, _) {
+  any cli.read<Options>(_, _, _, _, _) returned options { options.score is none }
 }
 
 fn main() -> u8 {

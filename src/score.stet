@@ -11,6 +11,8 @@ import writers/report
 
 // Returns the exit code.
 pub fn run(folder: Path, findings_file: Path, as_list: Bool, demands: Limits) -> u8 {
+  claim never uses files except [files.read, Finished.open]
+
   sheets = read_marked(folder, findings_file) catch e {
     return match e {
       Unfinished(:no_key) => io.report(1, "meterbooks: the folder has no answer key")

@@ -13,6 +13,21 @@ pub data Limits { min_caught: Percent?, max_false_alarms: AlarmCount? }
 pub type Failure = too_few_caught(Kind, Percent) | too_many_false_alarms(AlarmCount)
 
 pub fn Limits.failures(self, score: Totals) -> List<Failure> {
+  claim every kind: Kind, percent: Percent {
+    result.has(:too_few_caught(kind, percent))
+      == (@min_caught == percent and falls_short(score.tally(kind), percent))
+  }
+
+  claim every most: AlarmCount {
+    result.has(:too_many_false_alarms(most))
+      == (@max_false_alarms == most and score.false_alarms > most)
+  }
+
+  // A validator that makes no mistake never fails a build.
+  claim if score.false_alarms == 0 and every kind: Kind { mistake_count(score.tally(kind)) == 0 } {
+    result.is_empty()
+  }
+
   var failures = List<Failure>()
   if @min_caught is some(percent) {
     for kind in Kind.all {
@@ -25,6 +40,12 @@ pub fn Limits.failures(self, score: Totals) -> List<Failure> {
   }
 
   failures
+}
+
+spec fn mistake_count(tally: Tally) -> Int { tally.misnamed + tally.late + tally.missed }
+
+spec fn falls_short(tally: Tally, percent: Int) -> Bool {
+  100 * tally.caught < percent * (tally.caught + mistake_count(tally))
 }
 
 // This doesn't divide, so nothing is rounded, and a kind with no faults passes.

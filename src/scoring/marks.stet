@@ -16,11 +16,19 @@ table bit(kind: Kind?) -> u8 {
   some(:stuck)    => 8
 }
 
-pub fn Marks.new() -> Marks { Marks {} }
+pub fn Marks.new() -> Marks {
+  claim every kind: Kind? { not result.has(kind) }
+
+  Marks {}
+}
 
 pub fn Marks.has(self, kind: Kind?) -> Bool { (@bits & bit(kind)) != 0 }
 
-pub fn Marks.add(edit self, kind: Kind?) { @bits |= bit(kind) }
+pub fn Marks.add(edit self, kind: Kind?) {
+  claim every other: Kind? { @has(other) == (other == kind or (old self).has(other)) }
+
+  @bits |= bit(kind)
+}
 
 pub fn Marks.has_any(self) -> Bool { @has(none) or Kind.all.any(kind => @has(kind)) }
 

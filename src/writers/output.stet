@@ -136,6 +136,9 @@ pub type Unfinished = no_key | no_books
 
 // Waits for any run that's writing the folder, and checks the first lines of the key and the books.
 pub fn Finished.open(folder: Path) -> Finished {
+  claim never uses files except [files.read, io.lock]
+  claim before io.list_names(_) { io.lock returned _ }
+
   lock = io.lock("{folder}/", shared: true)
   names = io.list_names(folder).filter(name => is_output_name(name) and name != map_name)
   book_names = names.filter(name => name != key_name)
