@@ -1,13 +1,10 @@
 # Notes
 
 ## Open questions about the spec
-- **What makes a book or a key malformed?** A header or a cell that a run wouldn't write, or rows
-  that contradict each other, as listed under "Scoring" below. The key's dates and readings aren't
-  compared with the books', so a key that was copied in by hand from a like-sized town is scored. Nor
-  is a lost book noticed if no fault or finding is in it. Should either be refused?
-- **Which is "line N" if blank lines come before the header?** The line that an editor shows, so the
-  header is then not line 1. Blank lines count, and a row with a quoted line break is named by the
-  line that it starts on.
+- **What if N months' usage may not fit a register?** The ticket for `--every` doesn't say, but rule 2
+  has to hold. So the run exits with 2 unless 4 × `--usage` × N is below every register's size, which
+  is the monthly check for N months. That goes by the options and not the seed, so it refuses some
+  towns that would have fitted, such as `--every 12 --usage 209` with 4 digits. Is that too strict?
 
 ## Rules that must always hold
 1. Every injected fault is in the answer key once, with its meter, visit and kind, and the key has
@@ -29,6 +26,9 @@
 11. Scoring creates, changes and removes nothing, and never mixes two runs, even while another run
     replaces the folder.
 12. Any town that the program can make can be scored.
+13. How often the meters are read never changes their places, their routes, what each household uses,
+    or the map. A visit's true consumption is the sum of the monthly town's months since the last one.
+14. Without `--every`, or with `--every 1`, every file is as it was before that option, byte for byte.
 
 ## Other rules
 ### Making a town
@@ -37,8 +37,8 @@
 - A book may step down on the visit after a swap that was too high, and the key has no row there.
 - A stuck meter doesn't catch up. Its register stands still, and later counts on from where it
   stopped. What was used meanwhile is only in the answer key.
-- A stuck run is one fault, with one row in the key. The row's `true_consumption` adds up its months,
-  so unlike one month's it may be more than the register holds.
+- A stuck run is one fault, with one row in the key. The row's `true_consumption` adds up its visits,
+  so unlike one visit's it may be more than the register holds.
 - A meter that uses more over the span than its register holds rolls over, whatever the rollover
   rate. Each such rollover is in the key like any other.
 - The opening reading never has a fault.
@@ -50,6 +50,7 @@
   units, which a validator may be unable to tell from real usage.
 - A meter that's stuck for the whole span doesn't roll over, whatever the rate.
 - Changing the fault rates or register widths leaves the town and its true usage as they were.
+- Another `--every` gives each meter the same width, but draws its opening reading and faults anew.
 - Seasons are the northern hemisphere's, and begin in March, June, September and December. Most
   neighbourhoods peak in summer, and a few peak mildly in winter.
 - Each route is read on a fixed day of the month, from the 1st to the 28th, even at a weekend. Routes
@@ -83,6 +84,12 @@
   or if a meter is in another book too. A reading has as many digits as its register.
 - The key's rows may be in any order. It's malformed if two faults share a visit, if a rollover or a
   swap covers several visits, or if a meter is on another route than its book's.
+- A key is also malformed if a row's `date` or `book_reading` isn't what the books have at its `visit`.
+  Leading zeros count, so 71 isn't 0071. Another town's key is still scored if it has no such row,
+  as when it has no faults.
+- A lost book isn't noticed if no fault or finding is in it.
+- "line N" is the line that an editor shows. Blank lines count, even before the header, and a row with
+  a quoted line break is named by the line that it starts on.
 - The visit after a swap counts among the sound visits.
 - `--min-caught` counts only the verdict `caught`, and doesn't round: 2 of 3 is under 67 percent.
 - Scoring waits for a run that's writing the folder, and a run waits until scoring has read the folder
