@@ -454,6 +454,19 @@ test "a run's own key is a perfect score" (seed: u64, town: Town) with scenarios
   })
 }
 
+test "the key of a like-sized town is refused" with scenarios {
+  other = each("--seed 2", "--year 2026", "--start summer", "--usage 121", "--digits 7")
+  with_tool(() => {
+    town = "--meters 11 --routes 3 --rollover-rate 1 --swap-rate 0 --stuck-rate 0"
+    run_ok("out {town}")
+    run_ok("other {town} {other}")
+    write_file("out/answer-key.csv", saved("other/answer-key.csv"))
+    outcome = run_command("--score out/answer-key.csv out")
+    expect outcome.exit_code == 1 and outcome.stdout == ""
+    expect outcome.stderr.contains("isn't the books'")
+  })
+}
+
 test "a town with no faults passes any --min-caught, and its book will do as findings"
     with scenarios {
   with_tool(() => {

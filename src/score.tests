@@ -92,6 +92,46 @@ test "a folder that doesn't hold a whole run is refused" with scenarios {
   })
 }
 
+test "a key whose reading isn't the book's is refused" with scenarios {
+  with_sample("meter,visit,kind\n1,3,rollover\n", () => {
+    write_file(
+      "mixed/route-01.csv",
+      """
+        meter,east_m,north_m,digits,visit,date,reading
+        1,-47,-34,4,0,2025-03-01,9742
+        1,-47,-34,4,1,2025-04-01,9837
+        1,-47,-34,4,2,2025-05-01,9966
+        1,-47,-34,4,3,2025-06-01,0138
+
+        """,
+    )
+    write_file(
+      "mixed/answer-key.csv",
+      "{sample.key.lines()[0]}\n1,1,3,3,rollover,2025-06-01,0071,0071,118\n",
+    )
+    check_refused("--score findings.csv mixed", 1, "line 2: book_reading isn't the books' 0138")
+  })
+}
+
+test "each row of the key is compared with the books, in whatever order they come" with scenarios {
+  header = sample.key.lines()[0]
+  backwards = sample.key.lines()[1..].reversed().map(row => "{row}")
+  with_sample(sample.key, () => {
+    write_file("town/answer-key.csv", "{header}\n{backwards.join("\n")}")
+    expect scored() == CommandResult { stdout: perfect_score }
+    for at, row in backwards {
+      for (column, cell) in [(5, "2025-12-31"), (6, "9".repeat(row.split(',').list()[6].size))] {
+        var cells = row.split(',').map(text => "{text}"), key_rows = copy backwards
+        cells[column] = cell
+        key_rows[at] = cells.join(",")
+        write_file("town/answer-key.csv", "{header}\n{key_rows.join("\n")}")
+        name = header.split(',').list()[column]
+        check_refused("--score findings.csv town", 1, "line {at + 2}: {name} isn't the books'")
+      }
+    }
+  })
+}
+
 test "an option that makes a town is refused, even with its default value" with scenarios {
   options = [
     "--seed 1",

@@ -6,14 +6,28 @@ import faults/history { Kind }
 import faults/register { Digits }
 import scoring/sheet { Mismatch, Sheet, Sheets }
 import writers/output { Finished }
+import ./cited { Cited, Record }
 import ./rows { BadRow, Malformed, each_row, whole_number }
 
 // Returns a sheet for each meter, with its visits and faults, and no findings yet.
 pub fn read(run: Finished) -> Sheets {
-  var sheets = Sheets()
-  for name in run.book_names { read_book(edit sheets, run, name) }
-  _ = each_body_row(run.path(output.key_name), row => add_key_row(edit sheets, row))
+  key = run.path(output.key_name)
+  var sheets = Sheets(), in_books = Cited.new(cited_visits(key))
+  for name in run.book_names { read_book(edit sheets, edit in_books, run, name) }
+  _ = each_body_row(key, row => add_key_row(edit sheets, in_books, row))
   sheets
+}
+
+// Looks ahead at the key's visits, by meter. It stops at a malformed row, which is reported once
+// the books and the rows above it have been checked.
+fn cited_visits(key: Path) -> Map<Int, List<Int>> {
+  var visits = Map<Int, List<Int>>()
+  _ = each_body_row(key, row => {
+    [_, meter, visit, ..] = row else fail BadRow { reason: "it isn't a row of a key" }
+    visits.get_or_insert(whole_number(meter, "meter"), []).push(whole_number(visit, "visit"))
+  }) catch Malformed(_) {}
+
+  visits
 }
 
 // Skips the header, which was checked on opening the folder. Returns whether there were any rows.
@@ -27,13 +41,13 @@ fn each_body_row(path: Path, handle: fn([Text]) fails BadRow | Mismatch) -> Bool
   count > 1
 }
 
-fn read_book(edit sheets: Sheets, run: Finished, name: Str) {
+fn read_book(edit sheets: Sheets, edit in_books: Cited, run: Finished, name: Str) {
   route = output.route_digits(name).parse_digits(10)
     else fail Malformed { file: name, line: none, reason: "its route's number is too large" }
 
   var latest_meter: Int? = none
   has_rows = each_body_row(run.path(name), row => {
-    (meter, visit) = book_row(row)
+    (meter, visit, record) = book_row(row)
     if meter != latest_meter {
       if sheets.has(meter) {
         fail BadRow { reason: "meter {meter} is in the books twice" }
@@ -45,6 +59,7 @@ fn read_book(edit sheets: Sheets, run: Finished, name: Str) {
     edit own = sheets.get_or_insert(meter, Sheet.new(route))
     if visit != own.visit_count() { fail BadRow { reason: "expected visit {own.visit_count()}" } }
     own.add_visit()
+    in_books.offer(meter, visit, record)
   })
 
   if not has_rows {
@@ -52,42 +67,56 @@ fn read_book(edit sheets: Sheets, run: Finished, name: Str) {
   }
 }
 
-// Returns the row's meter and visit.
-fn book_row(row: [Text]) -> (Int, Int) {
+// Returns the row's meter and visit, and what was recorded there.
+fn book_row(row: [Text]) -> (Int, Int, Record) {
   [meter, east, north, digits, visit, date, reading] = row
     else fail BadRow { reason: "it isn't a row of a book" }
   if east.to_int() is none or north.to_int() is none {
     fail BadRow { reason: "the position isn't in whole metres" }
   }
 
-  check_date(date)
+  day = read_date(date)
   width = Digits.of(whole_number(digits, "digits"))
     else fail BadRow { reason: "digits isn't from 2 to 18" }
-  _ = whole_number(reading, "reading")
+  value = whole_number(reading, "reading")
   if reading.size != width {
     fail BadRow { reason: "the reading doesn't have {width} digits" }
   }
 
-  (whole_number(meter, "meter"), whole_number(visit, "visit"))
+  record = Record { date: day, reading: value, digits: width }
+  (whole_number(meter, "meter"), whole_number(visit, "visit"), record)
 }
 
-fn add_key_row(edit sheets: Sheets, row: [Text]) {
+fn add_key_row(edit sheets: Sheets, in_books: Cited, row: [Text]) {
   [route, meter, visit, last_visit, kind_name, date, written, shown, consumption] = row
     else fail BadRow { reason: "it isn't a row of a key" }
   kind = Kind.from_name(kind_name) else fail BadRow { reason: "kind isn't rollover, swap or stuck" }
-  check_date(date)
-  _ = whole_number(written, "book_reading")
+  day = read_date(date)
+  reading = whole_number(written, "book_reading")
   _ = whole_number(shown, "true_reading")
   _ = whole_number(consumption, "true_consumption")
 
-  edit own = sheets.get(whole_number(meter, "meter")) else fail Mismatch.no_such_meter
+  number = whole_number(meter, "meter")
+  edit own = sheets.get(number) else fail Mismatch.no_such_meter
   if whole_number(route, "route") != own.route {
     fail BadRow { reason: "the books have this meter on route {own.route}" }
   }
 
-  own.add_fault(kind, whole_number(visit, "visit"), whole_number(last_visit, "last_visit"))
+  first = whole_number(visit, "visit")
+  own.add_fault(kind, first, whole_number(last_visit, "last_visit"))
+
+  // Another town's key would give a false score.
+  record = in_books.record(number, first)
+    else fail BadRow { reason: "the key changed while it was being read" }
+  if day != record.date {
+    fail BadRow { reason: "date isn't the books' {record.date}" }
+  }
+
+  if reading != record.reading or written.size != record.digits {
+    fail BadRow { reason: "book_reading isn't the books' {record.reading.zero_pad(record.digits)}" }
+  }
 }
 
-fn check_date(cell: Str) {
-  if time.Date.read(cell) is none { fail BadRow { reason: "date isn't a date" } }
+fn read_date(cell: Str) -> time.Date {
+  time.Date.read(cell) else fail BadRow { reason: "date isn't a date" }
 }

@@ -99,7 +99,22 @@ test "a row of the key that's malformed, or isn't in the books, is refused" {
     ("12,7,2,4,stuck,2025-05-01,0150,0150,55", "the books have no such visit"),
     ("12,7,2,1,stuck,2025-05-01,0150,0150,55", "last_visit doesn't fit this visit and kind"),
     ("12,7,1,1,rollover,2025-04-01,0050,0050,100", "a visit has two faults"),
+    ("12,7,2,2,swap,2025-05-02,0150,0105,55", "date isn't the books' 2025-05-01"),
+    ("12,7,2,2,swap,2025-04-01,0050,0105,55", "date isn't the books' 2025-05-01"),
+    ("12,7,2,2,swap,2025-05-01,0105,0150,55", "book_reading isn't the books' 0150"),
+    ("12,7,2,2,swap,2025-05-01,150,105,55", "book_reading isn't the books' 0150"),
+    ("12,7,2,2,swap,2025-05-01,00150,00105,55", "book_reading isn't the books' 0150"),
   )
   put("answer-key.csv", "{key}{row}\n")
   expect refusal() == "\"town/answer-key.csv\": line 3: {reason}"
+}
+
+test "the books are reported before the key, and then the key's first row that's wrong" {
+  malformed = each("12,7,2", "12,x,2,2,swap,2025-05-01,0150,0105,55", "\"")
+  put("answer-key.csv", "{key}{malformed}\n")
+  expect refusal().starts_with("\"town/answer-key.csv\": line 3: ")
+  put("answer-key.csv", "{key.replace("0050", "0051")}{malformed}\n")
+  expect refusal() == "\"town/answer-key.csv\": line 2: book_reading isn't the books' 0050"
+  put("route-013.csv", book)
+  expect refusal().starts_with("\"town/route-013.csv\": line 2: ")
 }
