@@ -6,6 +6,7 @@ import faults/inject { Rates }
 import faults/register { Digits }
 import town/calendar { Calendar }
 import town/routes { Route }
+import town/schedule { Interval }
 import town/streets { Count, Streets }
 import usage/model { Model, Typical }
 import writers/map
@@ -18,18 +19,23 @@ pub data Plan {
   route_count: Count,
   widths: List<Digits>,  // Each meter's register is drawn from these.
   calendar: Calendar,
+  interval: Interval,
   typical: Typical,
   rates: Rates,
 }
 
-// Every meter can be given a register, and any month fits whichever it gets.
+// Not counting the opening visit.
+pub fn Plan.visit_count(self) -> Size { @calendar.month_count / @interval }
+
+// Every meter can be given a register, and any visit's consumption fits whichever it gets.
 pub spec fn has_room(plan: Plan) -> Bool {
-  plan.widths.size > 0 and every digits in plan.widths { is_wide_enough(digits, plan.typical) }
+  plan.widths.size > 0
+    and every digits in plan.widths { is_wide_enough(digits, plan.typical, plan.interval) }
 }
 
-// Whether a month's consumption is sure to be below the register's size, whatever the seed.
-pub fn is_wide_enough(digits: Digits, typical: Typical) -> Bool {
-  model.peak_factor * typical < register.size(digits)
+// Whether a visit's consumption is sure to be below the register's size, whatever the seed.
+pub fn is_wide_enough(digits: Digits, typical: Typical, interval: Interval) -> Bool {
+  model.peak_factor * typical * interval < register.size(digits)
 }
 
 // Each layer has a seed of its own, so other fault rates leave the town and its usage as they were.
@@ -58,26 +64,32 @@ fn Simulation.meter(self, route: Route, stop: Size) -> Meter {
 
   // Its readings count what the model says is used at that very place, on its route's dates.
   spec all_dates = @plan.calendar.dates(route.number, @plan.route_count)
-  claim result.dates == all_dates[..@plan.calendar.visit_count + 1]
+  claim result.dates.size == @plan.visit_count() + 1
+  claim every visit, date in result.dates { date == all_dates[visit * @plan.interval] }
   spec used = @usage.consumption(result.number, result.home, all_dates)
-  claim inject.records(result.history, used[..@plan.calendar.visit_count])
+  claim result.history.visits.size == result.dates.size
+  claim every at in 0..@plan.visit_count() {
+    result.history.visits[at + 1].consumption
+      == used[at * @plan.interval..(at + 1) * @plan.interval].sum()
+  }
+
   claim result.yearly_usage == used.sum() / @plan.calendar.years()
 
   number = route.first_meter + stop
   home = @streets.centre(route.lots[stop])
   dates = @plan.calendar.dates(route.number, @plan.route_count)
-  consumption = @usage.consumption(number, home, dates)
+  monthly = @usage.consumption(number, home, dates)
+  consumption = schedule.visit_consumption(monthly, @plan.interval, @plan.visit_count())
 
   var rng = random.stream(@fault_seed, number)
   digits = rng.choice(@plan.widths) else panic("a plan has a register width")
-  visit_count = @plan.calendar.visit_count
   Meter {
     number,
     route: route.number,
     home,
-    dates: copy dates[..visit_count + 1],
-    history: inject.inject(edit rng, digits, consumption[..visit_count], @plan.rates),
-    yearly_usage: consumption.sum() / @plan.calendar.years(),
+    dates: schedule.visit_dates(dates, @plan.interval, @plan.visit_count()),
+    history: inject.inject(edit rng, digits, consumption, @plan.rates),
+    yearly_usage: monthly.sum() / @plan.calendar.years(),
   }
 }
 

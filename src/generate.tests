@@ -5,6 +5,7 @@ fn plan_with(seed: u64) -> Plan {
     route_count: 2,
     widths: [4, 5, 6],
     calendar: Calendar.of(:spring, 2025, 4) else panic("that's in range"),
+    interval: 1,
     typical: 120,
     rates: Rates { rollover: 0.5, swap: 0.1, stuck: 0.5 },
   }

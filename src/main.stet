@@ -7,6 +7,7 @@ import faults/register { Digits }
 import scoring/limits { AlarmCount, Limits, Percent }
 import town/calendar { Calendar, Season }
 import town/routes
+import town/schedule { Interval }
 import town/streets { Count }
 import usage/model { Typical }
 import writers/output { Finished, Foreign, Occupied, Output }
@@ -19,6 +20,7 @@ const default_meters = 1200
 const default_routes = 6
 const default_widths: List<Digits> = [4, 5, 6]
 const default_usage = 120
+const default_interval = 1
 
 // Writes a made-up town's meter-reading books into FOLDER, with a map and an answer key.
 // With --score, it marks a validator's findings against the books and key in FOLDER instead.
@@ -31,7 +33,8 @@ data Options {
   usage: Typical?,  // a typical household's units in a month (120 by default)
   start: Season?,  // the first season (spring by default)
   year: time.Year?,  // the year in which it begins (2025 by default)
-  seasons: Count?,  // the span, with three visits in each season (8 by default)
+  seasons: Count?,  // the span, with three months in each season (8 by default)
+  interval: Interval?,  // the months from one visit to the next, from 1 to 12 (1 by default)
   rollover_rate: Rate?,  // the share of meters that roll over (0.05 by default)
   swap_rate: Rate?,  // the share of readings with two digits swapped (0.005 by default)
   stuck_rate: Rate?,  // the share of meters that stick for 3 to 6 visits (0.03 by default)
@@ -47,6 +50,7 @@ data Options {
 Options is cli.Cli {
   folder as "FOLDER",
   start as "--start",
+  interval as "--every N",
   rollover_rate as "--rollover-rate RATE",
   swap_rate as "--swap-rate RATE",
   stuck_rate as "--stuck-rate RATE",
@@ -65,6 +69,7 @@ fn Options.check_mode(self) {
     ("--start", @start is not none),
     ("--year", @year is not none),
     ("--seasons", @seasons is not none),
+    ("--every", @interval is not none),
     ("--rollover-rate", @rollover_rate is not none),
     ("--swap-rate", @swap_rate is not none),
     ("--stuck-rate", @stuck_rate is not none),
@@ -95,23 +100,29 @@ fn Options.plan(self) -> Plan uses nothing {
 
   typical = @usage else default_usage
   widths = if @digits.is_empty() { default_widths } else { @digits }
+  interval = @interval else default_interval
   for digits in widths {
-    if not generate.is_wide_enough(digits, typical) {
-      fail cli.invalid(
-        "meterbooks",
-        "a month at --usage {typical} may not fit in {digits} digits: raise --digits or lower --usage",
-      )
+    if not generate.is_wide_enough(digits, typical, interval) {
+      fail cli.invalid("meterbooks", too_narrow(digits, typical, interval))
     }
   }
 
   span = Calendar.of(@start else :spring, @year else 2025, @seasons else 8)
     else fail cli.invalid("meterbooks", "--year and --seasons go past the year 9999")
+  if span.month_count % interval != 0 {
+    fail cli.invalid(
+      "meterbooks",
+      "the span's {span.month_count} months aren't a multiple of --every {interval}",
+    )
+  }
+
   Plan {
     seed: @seed else 1,
     meter_count: @meters else default_meters,
     route_count: @routes else default_routes,
     widths,
     calendar: span,
+    interval,
     typical,
     rates: Rates {
       rollover: @rollover_rate else 0.05,
@@ -121,13 +132,21 @@ fn Options.plan(self) -> Plan uses nothing {
   }
 }
 
+fn too_narrow(digits: Digits, typical: Typical, interval: Interval) -> LogLine {
+  if interval == 1 {
+    "a month at --usage {typical} may not fit in {digits} digits: raise --digits or lower --usage"
+  } else {
+    "{interval} months at --usage {typical} may not fit in {digits} digits: raise --digits, or lower --usage or --every"
+  }
+}
+
 fn summary(plan: Plan, faults: [Kind]) -> Text {
   meters = plan.meter_count.with_noun("meter", "meters")
   route_count = plan.route_count.with_noun("route", "routes")
   rollovers = faults.count(kind => kind == :rollover).with_noun("rollover", "rollovers")
   swaps = faults.count(kind => kind == :swap).with_noun("swap", "swaps")
   stuck = faults.count(kind => kind == :stuck).with_noun("stuck meter", "stuck meters")
-  "{meters} on {route_count}, each read {plan.calendar.visit_count + 1} times: {rollovers}, {swaps}, {stuck}"
+  "{meters} on {route_count}, each read {plan.visit_count() + 1} times: {rollovers}, {swaps}, {stuck}"
 }
 
 // The folder isn't touched until the town has been laid out, which an absurd size doesn't survive.

@@ -45,6 +45,12 @@ table Mistake   | options: Str                        | message: Str {
   negative_rate | "--stuck-rate -0.1"                 | "from 0 to 1"
   no_rate       | "--rollover-rate nan"               | "--rollover-rate"
   too_late      | "--year 9999"                       | "past the year 9999"
+  never_read    | "--every 0"                         | "--every: must be from 1 to 12"
+  too_seldom    | "--every 13 --seasons 13"           | "--every: must be from 1 to 12"
+  part_month    | "--every 1.5"                       | "--every"
+  uneven        | "--every 2 --seasons 3"             | "9 months aren't a multiple of --every 2"
+  past_the_span | "--every 12 --seasons 1"            | "3 months aren't a multiple of --every 12"
+  too_much_used | "--every 2 --digits 3 --usage 125"  | "lower --usage or --every"
 }
 
 test "a wrong option is refused before anything is written" with scenarios {
@@ -55,6 +61,17 @@ test "a wrong option is refused before anything is written" with scenarios {
       expect read_file("out/route-01.csv") is none
     }
   )
+}
+
+test "a wrong option leaves an earlier run alone, even with --replace" with scenarios {
+  with_tool(() => {
+    run_ok("out {old_town}")
+    before = files_in("out")
+    for mistake in Mistake.all {
+      expect run_command("out --replace {mistake.options}").exit_code == 2
+      expect files_in("out") == before
+    }
+  })
 }
 
 test "a folder that can't be made is reported" with scenarios {
@@ -163,6 +180,35 @@ test "the summary counts what's in the key" with scenarios {
     counts = "{key.count(",rollover,")} rollovers, {key.count(",swap,")} swaps, {key.count(",stuck,")} stuck meters"
     expect outcome
       == CommandResult { stdout: "200 meters on 6 routes, each read 25 times: {counts}\n" }
+  })
+}
+
+test "a quarterly town is read nine times, on each route's own day" with scenarios {
+  with_tool(() => {
+    expect run_command("out --every 3 --digits 6 {no_faults}").stdout
+      == "1,200 meters on 6 routes, each read 9 times: 0 rollovers, 0 swaps, 0 stuck meters\n"
+    months = "2025-03 2025-06 2025-09 2025-12 2026-03 2026-06 2026-09 2026-12 2027-03"
+    for house in houses_in("out", 6) {
+      day = ["01", "05", "10", "15", "19", "24"][house.route - 1]
+      expect house.dates == months.words().map(month => "{month}-{day}")
+    }
+  })
+}
+
+test "a meter only sticks if it has three visits after the opening one" with scenarios {
+  with_tool(() => {
+    town = "--digits 6 --swap-rate 0 --stuck-rate 1"
+    expect run_command("yearly --every 12 --meters 5 --routes 1 --rollover-rate 1 {town}").stdout
+      == "5 meters on 1 route, each read 3 times: 5 rollovers, 0 swaps, 0 stuck meters\n"
+    expect run_command(
+      "out --every 2 --meters 10 --routes 2 --seasons 2 --rollover-rate 0 {town}"
+    ).stdout == "10 meters on 2 routes, each read 4 times: 0 rollovers, 0 swaps, 10 stuck meters\n"
+    expect run_command("--score out/answer-key.csv out").stdout.lines() == [
+      "rollover: caught 0, misnamed 0, late 0, missed 0, of 0",
+      "swap: caught 0, misnamed 0, late 0, missed 0, of 0",
+      "stuck: caught 10, misnamed 0, late 0, missed 0, of 10",
+      "false alarms: 0 of 10",
+    ]
   })
 }
 

@@ -143,6 +143,8 @@ test "an option that makes a town is refused, even with its default value" with 
     "--start spring",
     "--year 2025",
     "--seasons 8",
+    "--every 1",
+    "--every 2",
     "--rollover-rate 0.05",
     "--swap-rate 0.005",
     "--stuck-rate 0.03",

@@ -3,6 +3,7 @@
 set -eu
 
 "$PROGRAM" --help | grep -q usage
+"$PROGRAM" --help | grep -q -e "--every N"
 "$PROGRAM" town
 test "$(cat town/route-0[1-6].csv | wc -l)" -eq $((6 + 1200 * 25))
 
@@ -15,6 +16,11 @@ test "$(diff -rq town other | wc -l)" -eq 8
 # Testers keep seeds in place of files, so a change to this sum changes their test data too.
 sum=$(cat town/answer-key.csv town/map.svg town/route-0[1-6].csv | cksum)
 test "$sum" = "2886521147 1228165" || { echo "the default town has changed: $sum"; exit 1; }
+
+# Reading every month is the default.
+summary=$("$PROGRAM" monthly --every 1)
+test "$summary" = "1,200 meters on 6 routes, each read 25 times: 49 rollovers, 141 swaps, 40 stuck meters"
+diff -r town monthly
 
 # A town that's too large to lay out leaves the earlier run as it was, and makes no new folder.
 for meters in 1000000000000000 9223372036854775807; do

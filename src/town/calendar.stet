@@ -1,4 +1,4 @@
-// When the meters are read: once a month, each route on its own day.
+// The span's months, and the day of the month on which each route is read.
 pub module
 
 import time
@@ -12,35 +12,32 @@ pub table Season | first_month: time.Month {
   winter         | 12
 }
 
-pub const visits_per_year = 12
-const visits_per_season = 3
+pub const months_per_year = 12
+const months_per_season = 3
 
 // Routes are spread over the days that every month has.
 const reading_days = 28
 
-pub type Calendar {
-  start: time.YearMonth,
-  pub readonly visit_count: Count,  // not counting the opening visit
-}
+pub type Calendar { start: time.YearMonth, pub readonly month_count: Count }
 
 // Returns none if the span, rounded up to whole years, would end after the year 9999.
 pub fn Calendar.of(first: Season, year: time.Year, seasons: Count) -> Calendar? {
-  visit_count = try seasons.checked_mul(visits_per_season)
-  calendar = Calendar { start: time.YearMonth { year, month: first.first_month }, visit_count }
+  month_count = try seasons.checked_mul(months_per_season)
+  calendar = Calendar { start: time.YearMonth { year, month: first.first_month }, month_count }
   if calendar.years() > 9999 - year { none } else { calendar }
 }
 
 // The length of the span, rounded up to whole years.
-pub fn Calendar.years(self) -> Int { @visit_count.ceil_div(visits_per_year) }
+pub fn Calendar.years(self) -> Int { @month_count.ceil_div(months_per_year) }
 
-// The dates of a route's visits, from the opening one. They go on past the span to the end of its
+// A route's day in each month, from its opening visit. They go on past the span to the end of its
 // last whole year, so that yearly usage doesn't depend on which seasons the books cover.
 pub fn Calendar.dates(self, route: Count, route_count: Count) -> List<time.Date> {
   require route <= route_count
-  claim result.size > @visit_count and is_monthly(result)
+  claim result.size > @month_count and is_monthly(result)
 
   day = 1 + (route - 1) * reading_days / route_count
-  List.filled_by(@years() * visits_per_year + 1, months => {
+  List.filled_by(@years() * months_per_year + 1, months => {
     month = @start.plus_months(months) else panic("Calendar.of checked the last year")
     month.first_day().with_day(day)
   })
@@ -52,9 +49,9 @@ pub spec fn is_monthly(dates: [time.Date]) -> Bool {
   }
 }
 
-test "visits are monthly, from the start of the first season" {
+test "dates are monthly, from the start of the first season" {
   calendar = Calendar.of(:winter, 2023, 5) else panic("that's in range")
-  expect calendar.visit_count == 15 and calendar.years() == 2
+  expect calendar.month_count == 15 and calendar.years() == 2
 
   dates = calendar.dates(1, 4).map(date => "{date}")
   expect dates.size == 25
