@@ -95,6 +95,11 @@ table Town        | options: Str {
   narrow_and_long | "--digits 3 --usage 249 --seasons 21 --swap-rate 0.3 --stuck-rate 1"
   widest          | "--digits 18 --usage 1000000000000 --rollover-rate 1 --swap-rate 0.3"
   shortest        | "--seasons 1 --rollover-rate 1 --swap-rate 1 --stuck-rate 0.5"
+  quarterly       | "--every 3 --rollover-rate 1 --swap-rate 0.5 --stuck-rate 0.5"
+  narrow_yearly   | "--every 12 --digits 2 --usage 2 --seasons 48 --swap-rate 0.5 --stuck-rate 0.5"
+  narrow_twice    | "--every 6 --digits 3 --usage 41 --seasons 30 --swap-rate 0.3 --stuck-rate 1"
+  widest_yearly   | "--every 12 --digits 14 --usage 1000000000000 --seasons 40 --swap-rate 0.3"
+  read_once       | "--every 3 --seasons 1 --rollover-rate 0.5 --swap-rate 1 --stuck-rate 1"
 }
 
 test "the key explains the books exactly" (seed: u64, town: Town) with scenarios {
@@ -160,13 +165,14 @@ test "every month is in proportion to --usage" (seed: u64, typical: Typical) wit
 }
 
 test "each rate sets its own kind of fault, and no other" with scenarios {
+  six_visits = each("--seasons 2", "--every 3 --seasons 6")
   with_tool(
     () => for (kind, rates, expected) in [
       ("rollover", "--rollover-rate 0.25 --swap-rate 0 --stuck-rate 0", 100),
       ("swap", "--rollover-rate 0 --swap-rate 0.05 --stuck-rate 0", 120),
       ("stuck", "--rollover-rate 0 --swap-rate 0 --stuck-rate 0.5", 200),
     ] {
-      run_ok("{kind} --meters 400 --routes 1 --seasons 2 {rates}")
+      run_ok("{kind} --meters 400 --routes 1 {six_visits} {rates}")
       entries = csv.decode<audit.KeyRow>(saved("{kind}/answer-key.csv"), ',')
       expect entries.all(entry => entry.kind == kind) and (entries.size - expected).abs() <= 25
     }
@@ -251,6 +257,41 @@ test "no mix of widths and rates changes the town or its usage" (
   options =
     "--rollover-rate {rates.rollover} --swap-rate {rates.swap} --stuck-rate {rates.stuck}{mix}"
   with_tool(() => check_town_is_kept(seed, options))
+}
+
+// A span that `interval` divides, and which needn't be whole years.
+fn seasons_for(interval: Int, multiple: Int) -> Int { multiple * interval / interval.gcd(3) }
+
+// Runs a monthly town with no faults, and the same town with this interval and these rates.
+fn check_interval(seed: u64, interval: Int, seasons: Int, rates: Str) {
+  town = "--seed {seed} --meters 8 --routes 2 --seasons {seasons} --digits 5 --digits 6"
+  run_ok("monthly {town} {no_faults}")
+  run_ok("other {town} --every {interval} {rates}")
+  key = saved("other/answer-key.csv")
+  expected = houses_in("monthly", 2).map(house => house.read_every(interval))
+  survey.check_same_town(expected, houses_in("other", 2), key)
+  audit.check_files(books_in("other", 2), key)
+  expect saved("other/map.svg") == saved("monthly/map.svg")
+  expect survey.count_widths(saved("other/route-01.csv"))
+    == survey.count_widths(saved("monthly/route-01.csv"))
+}
+
+test "each --every reads the monthly town, and adds up its months" with scenarios {
+  interval = each(1..=12)
+  rates = "--rollover-rate 0.5 --swap-rate 0.2 --stuck-rate 0.5"
+  with_tool(() => check_interval(1, interval, seasons_for(interval, 5), rates))
+}
+
+type FewTimes = Int where 1 <= it <= 4
+
+test "no interval changes the town, its usage or its map" (
+  seed: u64,
+  interval: Interval,
+  multiple: FewTimes,
+  rates: Rates,
+) with scenarios {
+  options = "--rollover-rate {rates.rollover} --swap-rate {rates.swap} --stuck-rate {rates.stuck}"
+  with_tool(() => check_interval(seed, interval, seasons_for(interval, multiple), options))
 }
 
 test "the map has what a meter's book adds up to in a year" with scenarios {

@@ -72,6 +72,20 @@ pub fn check_same_town(sound: [House], other: [House], other_key: Str) {
   }
 }
 
+// The house as a reader would find it who only came every `interval` months.
+pub fn House.read_every(self, interval: Int) -> House {
+  var dates: List<Text> = [@dates[0]], months = List<Int>(), used = 0
+  for at, amount in @months {
+    used += amount
+    if (at + 1) % interval == 0 {
+      dates.push(@dates[at + 1])
+      months.push(replace(edit used, 0))
+    }
+  }
+
+  House { ..self, dates, months }
+}
+
 fn ratio(a: F64, b: F64) -> F64 { max(a, b) / min(a, b) }
 
 fn metres_between(a: House, b: House) -> F64 {

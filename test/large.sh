@@ -42,3 +42,5 @@ longest="--meters 2 --routes 2 --year 0 --seasons 39996 --swap-rate 0.1 --stuck-
 check narrow $((2 * 119989))
 "$PROGRAM" wide $longest --digits 18 --usage 1000000000000 --rollover-rate 1
 check wide $((2 * 119989))
+"$PROGRAM" yearly $longest --every 12 --digits 2 --usage 2
+check yearly $((2 * 10000))
