@@ -93,12 +93,35 @@ fn Simulation.meter(self, route: Route, stop: Size) -> Meter {
   }
 }
 
-// Other register widths and fault rates give the same streets and usage model. By the claims of
-// `Simulation.meter`, a meter's place and true usage come from those, its route and the calendar.
+// Other register widths, fault rates and intervals give the same streets and usage model. By the
+// claims of `Simulation.meter`, a meter's place and true usage come from those, its route and the
+// calendar.
 pub proof fn town_ignores_widths_and_rates(a: Plan, b: Plan) {
   require has_room(a), has_room(b), a.seed == b.seed, a.typical == b.typical
   claim identical(Simulation.new(a).streets, Simulation.new(b).streets)
   claim identical(Simulation.new(a).usage, Simulation.new(b).usage)
+}
+
+// The map is drawn from the streets, the routes and each meter's yearly usage.
+pub fn town_ignores_interval(
+  plan: Plan,
+  interval: Interval,
+  at: Size,
+  stop: Size,
+) -> ProofOnly<Bool> {
+  proved require has_room(plan), has_room(Plan { ..plan, interval })
+  claim result
+
+  one = lay_out(plan)
+  other = lay_out(Plan { ..plan, interval })
+  a = one.simulation.meter(one.routes[at], stop)
+  b = other.simulation.meter(other.routes[at], stop)
+  proof_only(
+    identical(one.simulation.streets, other.simulation.streets)
+      and one.routes == other.routes
+      and identical(a.home, b.home)
+      and a.yearly_usage == b.yearly_usage
+  )
 }
 
 // A town that has been laid out, and whose meters have yet to be read.

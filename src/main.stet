@@ -93,6 +93,13 @@ fn Options.check_mode(self) {
 
 fn Options.plan(self) -> Plan uses nothing {
   claim if succeeds { generate.has_room(result) }
+
+  // The last visit is at the very end of the span, so no month goes unread.
+  claim if succeeds {
+    result.interval == (@interval else 1)
+      and result.visit_count() * result.interval == 3 * (@seasons else 8)
+  }
+
   claim if succeeds {
     result.typical == (@usage else default_usage)
       and (@digits.is_empty() or result.widths == @digits)
