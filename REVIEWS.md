@@ -70,3 +70,54 @@ default town.
 - **A file in FOLDER that's a link to somewhere outside it can't be scored,** even if it's the FINDINGS
   that you named. It exits with 1, "access is denied", after advice on editing package.stet. So a town
   that's kept as links, as some build tools keep test data, has to be copied first.
+
+## 2027-01-07, second review, of commit 93657b2
+The code hasn't changed since the review above, so its three bugs are still open.
+
+### What was tried
+- 400 drawn sets of options, 127 of them refused, against the build from before `--every` (46b6d03).
+  Files, messages and exit codes were the same, also with `--every 1` on one core in another time zone.
+- Maps of 1 to 40,000 meters, looked at in a browser. Smoothness and the summer peak in the years 0,
+  1900, 2025 and 9990. Fault rates in short and yearly towns, and how large the swaps are.
+- Some thirty ways to write FOLDER, findings from pipes, closed and full output, and a failing write.
+- `--replace` among hidden files, links and hard links, and one town copied over another.
+- Findings with bare CRs, a million columns, or a quote that's open for three million lines.
+- 100,000 routes, which took 44 seconds to make (3 of them computing), 1 to score and 20 to replace.
+
+### Bugs
+One, which is small and loses nothing. No wrong town or score was found.
+
+**1. A FOLDER that ends in `/.` can't be written or scored.**
+
+    tmp/main town
+    tmp/main --score town/answer-key.csv town/.
+    tmp/main new/.
+
+- Right: a perfect score, and a town in new. `town/.` is the same folder as `town`, and a script gets
+  it from `"$base/$part"` when the part is `.`. `.`, `town/`, `town/./` and `town/sub/..` all work.
+- Seen: both exit with 1, and print `"(an invalid path, such as one with a name that's empty, . or ..,
+  or contains a slash)": the path or the operation is invalid`, which doesn't say which path. The
+  folder new is made, and left empty. `./.` and `../.` fail too.
+
+### For the owner to decide
+These are as NOTES.md has them, or the spec doesn't say, but each could hurt a user.
+- **Making, validating and scoring in one pipeline hangs.** With an earlier run in town,
+  `(tmp/main town --replace; cat town/answer-key.csv) | tmp/main --score /dev/stdin town` hung six
+  times of six, until it was killed. After 10 seconds it says that it's waiting for the lock. NOTES.md
+  forbids this, but README.md doesn't, and a build script could well do it.
+- **Many swaps are too small to find once a visit's consumption is large.** With `--meters 20000
+  --every 12`, 43 of the 176 swaps move it by under 3%, which is within a month's random variation.
+  One is 13264 for 13246, on 1,349 units. With `--usage 10000 --digits 6` in place of `--every` it's
+  855 of 2,344, and with neither there's none. So a good validator can fail a high `--min-caught`.
+- **A town that's copied over a larger one gives a false score, with no warning.** Make big with
+  `--meters 2400 --routes 12 --seed 2`, and copy the default town's files into it. Books 7 to 12 stay,
+  and count as sound. A perfect validator gets `false alarms: 262 of 59627`.
+- **`--rollover-rate 0` doesn't turn rollovers off over a longer span.** The default town has 60 with
+  `--seasons 20`, and 567 with `--seasons 40`. They're in the key, but README.md and the help call the
+  rate the chance, or the share, of meters that roll over.
+- **`--replace` removes rows that you saved from a book, if their name is like a book's.** After
+  `head -50 town/route-01.csv >town/route-2026.csv`, it removes that file and doesn't say so.
+- **A `--replace` that can't write leaves nothing of the earlier town.** Under `ulimit -f 50`, which
+  stood in for a full disk, it exits with 1 and the folder is empty.
+- **A key's `kind` and `last_visit` aren't compared with the books.** With the default town's swap at
+  meter 7 changed to `rollover`, and meter 17's stuck run cut to one visit, it's scored with no warning.
