@@ -1,0 +1,46 @@
+#!/bin/sh
+# Changes the folder while the built program, $PROGRAM, is writing a town there.
+set -eu
+
+city="--meters 100000 --routes 50"
+
+# Starts a run with these arguments, and suspends it once it has written its second book.
+suspend_run() {
+  "$PROGRAM" "$@" >/dev/null 2>errors &
+  run=$!
+  until [ -e "$1/route-02.csv" ]; do kill -0 $run; sleep 0.01; done
+  kill -STOP $run
+  test ! -e "$1/route-49.csv"
+}
+
+resume_run() {
+  kill -CONT $run
+  status=0
+  wait $run || status=$?
+  run=
+}
+
+run=
+trap 'test -z "$run" || kill -KILL $run' EXIT
+
+"$PROGRAM" whole $city
+"$PROGRAM" second --seed 2
+
+# A run follows its folder when that's moved aside, and leaves the next town there alone.
+suspend_run town $city
+mv town town.old
+"$PROGRAM" town --seed 2
+resume_run
+diff -rq town second
+diff -rq town.old whole
+test $status -eq 0
+
+# It keeps to its folder if it was given a link, which is then pointed at a finished town.
+mkdir first
+ln -s first latest
+suspend_run latest $city
+ln -sfn town latest
+resume_run
+diff -rq town second
+diff -rq first whole
+test $status -eq 0
