@@ -1,0 +1,106 @@
+// These tests pause the real main before each of its file operations in turn, and change its folder
+// as another program would, without the lock.
+import file_details
+import io
+import sim
+import server/scenarios { CommandResult, run_command, write_file }
+import ./main
+
+const earlier_town = "--meters 6 --routes 3 --seasons 1 --swap-rate 0.5 --seed 1"
+const new_town = "--meters 4 --routes 2 --seasons 1 --swap-rate 0.5 --seed 2"
+
+const other_town =
+  "--meters 6 --routes 3 --seasons 2 --rollover-rate 0 --swap-rate 0 --stuck-rate 0"
+
+fn with_tool(scene: fn()) { scenarios.run(main.main, autostart: false, scene) }
+
+fn make(folder: Str, town: Str) { expect run_command("{folder} {town}").exit_code == 0 }
+
+// Every file in the folder, by name, including hidden ones.
+fn files_in(folder: Str) -> Map<Text, List<u8>> {
+  var found = Map<Text, List<u8>>()
+  for path, contents in scenarios.main_host().edit_disk(disk => disk.files) {
+    if path.strip_prefix("{folder}/") is some(name) { found[name] = contents }
+  }
+
+  found
+}
+
+fn move(from: Path, to: Path) {
+  outcome = scenarios.main_host().edit_disk(disk => {
+    with Fs = edit disk { Fs.rename(:path(from), :path(to)) }
+  })
+
+  expect outcome is :done
+}
+
+// Calls `attempt` with 1, 2 and so on, on a new machine each time, until it returns false.
+fn at_each_operation(attempt: fn(Int) -> Bool) {
+  var operation = 0, goes_on = true
+  while goes_on {
+    operation += 1
+    with_tool(() => { goes_on = attempt(operation) })
+  }
+
+  expect operation > 10
+}
+
+// Runs the command, and calls `meddle` just before that one of its file operations. Returns none if
+// the command ends sooner.
+fn interrupted(command: Str, operation: Int, meddle: concurrent fn()) -> CommandResult? {
+  (outcome, meddled) =
+    sim.pause_at_file_operation(operation, 1m, () => run_command(command), _ => meddle())
+  if meddled is none { none } else { outcome }
+}
+
+// Another town takes the name `out`, and the folder that had it is then called `aside`.
+fn exchange_folders() {
+  move("out", "aside")
+  move("other", "out")
+}
+
+fn says_folder_changed(outcome: CommandResult) -> Bool {
+  outcome.exit_code == 1 and outcome.stdout == "" and outcome.stderr.contains("folder changed")
+}
+
+test "whenever another town takes its folder's name, a run keeps to one of the two" with scenarios {
+  replace = each(false, true)
+  at_each_operation(operation => {
+    make("fresh", new_town)
+    make("other", other_town)
+    if replace { make("out", earlier_town) } else { write_file("out/notes", "mine") }
+    first = files_in("out")
+    second = files_in("other")
+
+    command = "out {new_town}{if replace { " --replace" } else { "" }}"
+    outcome = interrupted(command, operation, exchange_folders) else return false
+    if files_in("out") != second {
+      // It hadn't begun, so this is the town that it was asked to replace.
+      expect replace and files_in("aside") == first and files_in("out") == files_in("fresh")
+    } else if outcome.exit_code == 0 {
+      var written = files_in("aside")
+      _ = written.swap_remove("notes")
+      expect written == files_in("fresh")
+    } else {
+      expect files_in("aside") == first
+      expect says_folder_changed(outcome) or (not replace and outcome.stderr.contains("--replace"))
+    }
+
+    true
+  })
+}
+
+test "whenever another town takes its folder's name, a score is of one of the two" with scenarios {
+  findings = each("none.csv", "out/answer-key.csv")
+  command = "--score {findings} out"
+  at_each_operation(operation => {
+    write_file("none.csv", "meter,visit\n")
+    make("other", other_town)
+    make("out", earlier_town)
+    of_first = run_command(command)
+
+    outcome = interrupted(command, operation, exchange_folders) else return false
+    expect outcome == of_first or outcome == run_command(command) or says_folder_changed(outcome)
+    true
+  })
+}
