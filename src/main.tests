@@ -82,6 +82,19 @@ test "a folder that can't be made is reported" with scenarios {
   })
 }
 
+test "a folder may end in /." with scenarios {
+  with_tool(() => {
+    expect run_command("town/.").stdout
+      == "1,200 meters on 6 routes, each read 25 times: 49 rollovers, 141 swaps, 40 stuck meters\n"
+    expect run_command("--score town/answer-key.csv town/.").stdout.lines() == [
+      "rollover: caught 49, misnamed 0, late 0, missed 0, of 49",
+      "swap: caught 141, misnamed 0, late 0, missed 0, of 141",
+      "stuck: caught 40, misnamed 0, late 0, missed 0, of 40",
+      "false alarms: 0 of 29627",
+    ]
+  })
+}
+
 fn books_in(folder: Str, route_count: Int) -> List<Text> {
   List.filled_by(route_count, at => saved("{folder}/route-{(at + 1).zero_pad(2)}.csv"))
 }

@@ -1,7 +1,5 @@
 // These tests pause the real main before each of its file operations in turn, and change its folder
 // as another program would, without the lock.
-import file_details
-import io
 import sim
 import server/scenarios { CommandResult, run_command, write_file }
 import ./main

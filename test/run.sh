@@ -22,6 +22,23 @@ summary=$("$PROGRAM" monthly --every 1)
 test "$summary" = "1,200 meters on 6 routes, each read 25 times: 49 rollovers, 141 swaps, 40 stuck meters"
 diff -r town monthly
 
+# However the folder is spelled, it gets the same town and the same score.
+score=$("$PROGRAM" --score town/answer-key.csv town)
+for folder in new/. new/ new/./ new/./. new//. ./new/. "$PWD/new/."; do
+  test "$("$PROGRAM" "$folder")" = "$summary"
+  "$PROGRAM" "$folder" --replace
+  diff -r town new
+  test "$("$PROGRAM" --score "$folder/answer-key.csv" "$folder")" = "$score"
+  rm -r new
+done
+
+mkdir -p here/below
+(cd here && "$PROGRAM" ./. && test "$("$PROGRAM" --score answer-key.csv ./.)" = "$score")
+(cd here/below && "$PROGRAM" ../. --replace && "$PROGRAM" --score ../answer-key.csv ../. >../../score)
+test "$(cat score)" = "$score"
+rmdir here/below
+diff -r town here
+
 # A town that's too large to lay out leaves the earlier run as it was, and makes no new folder.
 for meters in 1000000000000000 9223372036854775807; do
   for folder in again huge; do
