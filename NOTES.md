@@ -1,10 +1,7 @@
 # Notes
 
 ## Open questions about the spec
-- **What if N months' usage may not fit a register?** The ticket for `--every` doesn't say, but rule 2
-  has to hold. So the run exits with 2 unless 4 × `--usage` × N is below every register's size, which
-  is the monthly check for N months. That goes by the options and not the seed, so it refuses some
-  towns that would have fitted, such as `--every 12 --usage 209` with 4 digits. Is that too strict?
+None.
 
 ## Rules that must always hold
 1. Every injected fault is in the answer key once, with its meter, visit and kind, and the key has
@@ -29,6 +26,7 @@
 13. How often the meters are read never changes their places, their routes, what each household uses,
     or the map. A visit's true consumption is the sum of the monthly town's months since the last one.
 14. Without `--every`, or with `--every 1`, every file is as it was before that option, byte for byte.
+15. No run overwrites another town without `--replace`, even if its folder is moved meanwhile.
 
 ## Other rules
 ### Making a town
@@ -61,6 +59,8 @@
 - The map's yearly usage is the mean over the span, which is extended to whole years. That extended
   span has to end by the year 9999.
 - `--usage` is at most 10^12.
+- Whether usage fits the registers goes by the options and not the seed. So some towns are refused
+  that would have fitted, such as `--every 12 --usage 209` with 4 digits.
 - `--replace` removes answer-key.csv, map.svg and each route-NN.csv, and any hidden file that a
   killed save left behind, and nothing else. The key is removed first and written last, so a folder
   without one holds an unfinished run.
@@ -70,6 +70,8 @@
   any line ending or byte-order mark, and more after that unless it's the key. So an edited book, or
   your own readings under the books' header and such a name, are removed too. Anything else with such
   a name makes the run exit with 1 before it changes the folder, even with `--replace`.
+- If the folder is moved, or a link to it is repointed, before a run has begun to clear or write it,
+  the run exits with 1 and says that the folder changed. So it does if the folder is removed.
 
 ### Scoring
 - A finding's meter and visit are plain digits, and leading zeros are allowed. Column names and kinds
@@ -94,3 +96,5 @@
 - `--min-caught` counts only the verdict `caught`, and doesn't round: 2 of 3 is under 67 percent.
 - Scoring waits for a run that's writing the folder, and a run waits until scoring has read the folder
   and FINDINGS. So whatever writes FINDINGS into a pipe mustn't make a town in that folder.
+- Scoring exits with 1, and says that the folder changed, if FOLDER leads somewhere else when FINDINGS
+  is opened, since FINDINGS may be named through it.

@@ -10,6 +10,7 @@ import town/routes
 import town/schedule { Interval }
 import town/streets { Count }
 import usage/model { Typical }
+import writers/held { Changed }
 import writers/output { Finished, Foreign, Occupied, Output }
 import ./generate { Plan }
 import ./score
@@ -160,7 +161,7 @@ fn summary(plan: Plan, faults: [Kind]) -> Text {
 claim before Output.open(_, _) { routes.divide returned _ }
 
 // Only opening the folder removes anything, and it replaces a run only if the user asked it to.
-claim never uses files except [Output.open, io.save, io.save_with, files.read, Finished.open]
+claim never uses files except [Output.open, io.Folder.save_with, files.read, Finished.open]
 
 claim before Output.open(_, replace) {
   any cli.read<Options>(_, _, _, _, _) returned options { replace == options.replace }
@@ -191,6 +192,7 @@ fn main() -> u8 {
         1,
         "meterbooks: {foreign.name} isn't from an earlier run: move it, or choose another folder",
       )
+      Changed(changed) => io.report(1, "meterbooks: {changed}")
       io.Error(reason) => io.report(1, "meterbooks: {reason}")
     }
   }

@@ -6,6 +6,7 @@ import readers/rows { Malformed }
 import scoring/limits { Limits }
 import scoring/sheet { Sheets }
 import scoring/totals { Totals }
+import writers/held { Changed }
 import writers/output { Finished, Foreign, Unfinished }
 import writers/report
 
@@ -18,6 +19,7 @@ pub fn run(folder: Path, findings_file: Path, as_list: Bool, demands: Limits) ->
       Unfinished(:no_key) => io.report(1, "meterbooks: the folder has no answer key")
       Unfinished(:no_books) => io.report(1, "meterbooks: the folder has no books")
       Foreign(foreign) => io.report(1, "meterbooks: {foreign.name} isn't as a run writes it")
+      Changed(changed) => io.report(1, "meterbooks: {changed}")
       Malformed(malformed) => io.report(1, "meterbooks: {malformed}")
       io.Error(reason) => io.report(1, "meterbooks: {reason}")
     }
@@ -39,7 +41,7 @@ pub fn run(folder: Path, findings_file: Path, as_list: Bool, demands: Limits) ->
 fn read_marked(folder: Path, findings_file: Path) -> Sheets {
   finished = Finished.open(folder)
   var sheets = books.read(finished)
-  findings.read_onto(edit sheets, findings_file)
+  findings.read_onto(edit sheets, finished.reader_at(findings_file))
   _ = take finished
   sheets
 }

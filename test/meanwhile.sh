@@ -44,3 +44,12 @@ resume_run
 diff -rq town second
 diff -rq first whole
 test $status -eq 0
+
+# If its folder is removed, it says so.
+suspend_run gone $city
+rm -r gone
+"$PROGRAM" gone --seed 2
+resume_run
+diff -rq gone second
+test $status -eq 1
+grep -q "the folder changed" errors

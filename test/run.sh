@@ -51,6 +51,15 @@ for meters in 1000000000000000 9223372036854775807; do
   test ! -e huge
 done
 
+# A book may be a link to another file in the folder, and --replace removes only the link.
+cp -r town linked
+mv linked/route-01.csv linked/kept
+ln -s kept linked/route-01.csv
+test "$("$PROGRAM" --score linked/answer-key.csv linked/.)" = "$score"
+"$PROGRAM" linked --replace --seed 2
+cmp linked/kept town/route-01.csv
+cmp linked/route-01.csv other/route-01.csv
+
 # Findings may come through a pipe. Scoring leaves the folder as it was, and doesn't make one.
 cat town/answer-key.csv | "$PROGRAM" --score /dev/stdin --min-caught 100 --max-false-alarms 0 town
 diff -r town again

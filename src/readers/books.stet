@@ -1,6 +1,7 @@
 // Reads a run's books and key back.
 pub module
 
+import io
 import time
 import faults/history { Kind }
 import faults/register { Digits }
@@ -11,16 +12,15 @@ import ./rows { BadRow, Malformed, each_row, whole_number }
 
 // Returns a sheet for each meter, with its visits and faults, and no findings yet.
 pub fn read(run: Finished) -> Sheets {
-  key = run.path(output.key_name)
-  var sheets = Sheets(), in_books = Cited.new(cited_visits(key))
+  var sheets = Sheets(), in_books = Cited.new(cited_visits(run.reader(output.key_name)))
   for name in run.book_names { read_book(edit sheets, edit in_books, run, name) }
-  _ = each_body_row(key, row => add_key_row(edit sheets, in_books, row))
+  _ = each_body_row(run.reader(output.key_name), row => add_key_row(edit sheets, in_books, row))
   sheets
 }
 
 // Looks ahead at the key's visits, by meter. It stops at a malformed row, which is reported once
 // the books and the rows above it have been checked.
-fn cited_visits(key: Path) -> Map<Int, List<Int>> {
+fn cited_visits(take key: io.Reader) -> Map<Int, List<Int>> {
   var visits = Map<Int, List<Int>>()
   _ = each_body_row(key, row => {
     [_, meter, visit, ..] = row else fail BadRow { reason: "it isn't a row of a key" }
@@ -31,9 +31,9 @@ fn cited_visits(key: Path) -> Map<Int, List<Int>> {
 }
 
 // Skips the header, which was checked on opening the folder. Returns whether there were any rows.
-fn each_body_row(path: Path, handle: fn([Text]) fails BadRow | Mismatch) -> Bool {
+fn each_body_row(take input: io.Reader, handle: fn([Text]) fails BadRow | Mismatch) -> Bool {
   var count = 0
-  each_row(path, row => {
+  each_row(input, row => {
     if count > 0 { handle(row) }
     count += 1
   })
@@ -46,7 +46,7 @@ fn read_book(edit sheets: Sheets, edit in_books: Cited, run: Finished, name: Str
     else fail Malformed { file: name, line: none, reason: "its route's number is too large" }
 
   var latest_meter: Int? = none
-  has_rows = each_body_row(run.path(name), row => {
+  has_rows = each_body_row(run.reader(name), row => {
     (meter, visit, record) = book_row(row)
     if meter != latest_meter {
       if sheets.has(meter) {

@@ -1,6 +1,7 @@
 // Reads what a validator found.
 pub module
 
+import io
 import faults/history { Kind }
 import scoring/sheet { Finding, Sheets }
 import ./rows { BadRow, each_row, whole_number }
@@ -9,9 +10,9 @@ import ./rows { BadRow, each_row, whole_number }
 data Columns { meter: Size, visit: Size, kind: Size? }
 
 // Adds each finding in the file to its meter's sheet.
-pub fn read_onto(edit sheets: Sheets, path: Path) {
+pub fn read_onto(edit sheets: Sheets, take input: io.Reader) {
   var header: Columns? = none
-  each_row(path, row => {
+  each_row(input, row => {
     if header is some(columns) {
       sheet.add_finding(edit sheets, columns.finding(row))
     } else {

@@ -15,7 +15,7 @@ fn blank_sheets() -> Sheets {
 fn read(contents: [u8]) -> Sheets {
   Fs.files["found.csv"] = copy contents
   var sheets = blank_sheets()
-  read_onto(edit sheets, "found.csv")
+  read_onto(edit sheets, io.reader("found.csv"))
   sheets
 }
 

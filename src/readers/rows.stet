@@ -21,8 +21,7 @@ internal data BadRow { reason: Text }
 
 // Calls `handle` with each row that isn't blank, starting with the header. They all have the same
 // number of cells.
-internal fn each_row(path: Path, handle: fn([Text]) fails BadRow | Mismatch) {
-  input = io.reader(path)
+internal fn each_row(take input: io.Reader, handle: fn([Text]) fails BadRow | Mismatch) {
   file = copy input.name
   var rows = csv.line_reader_with(csv.Options { max_row_bytes: system.no_limit })
   var width: Size? = none

@@ -4,6 +4,7 @@ pub module
 import file_changes
 import io
 import town/streets { Count }
+import ./held { Held }
 import ./map
 import ./tables
 
@@ -14,7 +15,7 @@ pub const key_name = "answer-key.csv"
 const max_first_line = 1000
 
 // Another run waits for the lock, so that two towns' files aren't mixed.
-pub type Output { folder: Path, lock: io.Lock }
+pub type Output { held: Held }
 
 // The folder has an earlier run's file.
 pub data Occupied { name: Text }
@@ -24,14 +25,13 @@ pub data Occupied { name: Text }
 pub data Foreign { name: Text }
 
 // Clears away an earlier run if `replace` is set. Other files are left alone.
-pub fn Output.open(folder: Path, replace: Bool) -> Output {
+pub fn Output.open(path: Path, replace: Bool) -> Output {
   claim if not replace {
-    io.remove never called and file_changes.remove_temps never called
+    io.Folder.remove never called and file_changes.remove_temps never called
   }
 
   claim never uses files except [
-    io.make_folders,
-    io.lock,
+    Held.to_write,
     files.read,
     remove_output,
     file_changes.remove_temps,
@@ -45,34 +45,32 @@ pub fn Output.open(folder: Path, replace: Bool) -> Output {
     name == key_name or any is_from_a_run(_, checked) returned true { checked == name }
   }
 
-  io.make_folders(folder)
-  lock = io.lock("{folder}/")
-  earlier = io.list_names(folder).filter(name => is_output_name(name))
+  held = Held.to_write(path)
+  earlier = held.folder.list_names().filter(name => is_output_name(name))
   for name in earlier {
-    if not is_from_a_run(folder, name) { fail Foreign { name } }
+    if not is_from_a_run(held, name) { fail Foreign { name } }
   }
+
+  // A killed run leaves the file that it was saving under a hidden name.
+  if replace { _ = held.by_path(() => file_changes.remove_temps(path)) }
 
   if earlier.first() is some(name) {
     if not replace { fail Occupied { name } }
 
     // The key goes first and is saved last, so it's only ever beside the whole of its own run.
-    remove_output(folder, key_name)
-    for stale in earlier { remove_output(folder, stale) }
+    remove_output(held.folder, key_name)
+    for stale in earlier { remove_output(held.folder, stale) }
   }
 
-  // A killed run leaves the file that it was saving under a hidden name.
-  if replace { _ = file_changes.remove_temps(folder) }
-
-  Output { folder, lock }
+  Output { held }
 }
 
 // Goes by the file's first line. A save is all or nothing, so even a killed run's files have
 // theirs.
-fn is_from_a_run(folder: Path, name: Str) -> Bool {
-  path = path_in(folder, name)
-  if io.stat(path)?.kind != :file { return false }
+fn is_from_a_run(held: Held, name: Str) -> Bool {
+  if not held.is_file(name) { return false }
 
-  var reader = io.reader(path)
+  var reader = held.reader(name)
   line = reader.read_line(max_first_line) catch io.Error { reason: :too_large, .. } { return false }
 
   // Only the key can end there, if the town has no faults.
@@ -85,15 +83,13 @@ fn first_line(name: Str) -> Str {
 }
 
 // Each removal is on the disk before the next begins, so a power cut can't reorder them.
-fn remove_output(folder: Path, name: Str) {
+fn remove_output(folder: io.Folder, name: Str) {
   proved require is_output_name(name)
-  claim before io.remove(path, durable) { identical(path, path_in(folder, name)) and durable }
-  claim if succeeds { io.remove returned _ }
+  claim before io.Folder.remove(_, removed, durable) { removed == name and durable }
+  claim if succeeds { io.Folder.remove returned _ }
 
-  io.remove(path_in(folder, name))
+  folder.remove(name)
 }
-
-fn path_in(folder: Path, name: Str) -> Path { "{folder}/{name}" }
 
 fn is_output_name(name: Str) -> Bool {
   claim if result and name != "answer-key.csv" and name != "map.svg" {
@@ -114,44 +110,56 @@ pub fn Output.save_book(
   route_count: Count,
   fill: fn(fn([u8]) fails io.Error) fails io.Error,
 ) {
-  claim if succeeds { io.save_with returned _ }
+  claim if succeeds { Output.save returned _ }
 
-  io.save_with("{@folder}/{book_name(route, route_count)}", add => fill(add))
+  @save(book_name(route, route_count), add => fill(add))
 }
 
 pub fn Output.save_map(self, svg: Str) {
-  claim if succeeds { io.save returned _ }
+  claim if succeeds { Output.save returned _ }
 
-  io.save("{@folder}/{map_name}", svg)
+  @save(map_name, add => add(svg))
 }
 
 // The key comes last, so this ends the run.
-pub fn Output.finish_with_key(take self, key: Str) { io.save("{@folder}/{key_name}", key) }
+pub fn Output.finish_with_key(take self, key: Str) { @save(key_name, add => add(key)) }
+
+fn Output.save(self, name: Str, fill: fn(fn([u8]) fails io.Error) fails io.Error) {
+  claim if succeeds { io.Folder.save_with returned _ }
+
+  @held.folder.save_with(name, fill: add => fill(add)) catch e {
+    @held.check_unmoved()  // The folder may have been removed.
+    fail e
+  }
+}
 
 // A folder that's being read. No run can change it until this is dropped.
-pub type Finished { folder: Path, lock: io.Lock, pub readonly book_names: List<Text> }
+pub type Finished { held: Held, pub readonly book_names: List<Text> }
 
 // The folder doesn't hold a whole run.
 pub type Unfinished = no_key | no_books
 
 // Waits for any run that's writing the folder, and checks the first lines of the key and the books.
-pub fn Finished.open(folder: Path) -> Finished {
-  claim never uses files except [files.read, io.lock]
-  claim before io.list_names(_) { io.lock returned _ }
+pub fn Finished.open(path: Path) -> Finished {
+  claim never uses files except [files.read, Held.to_read]
+  claim before io.Folder.list_names(_, _) { Held.to_read returned _ }
 
-  lock = io.lock("{folder}/", shared: true)
-  names = io.list_names(folder).filter(name => is_output_name(name) and name != map_name)
+  held = Held.to_read(path)
+  names = held.folder.list_names().filter(name => is_output_name(name) and name != map_name)
   book_names = names.filter(name => name != key_name)
   if not names.has(key_name) { fail Unfinished.no_key }
   if book_names.is_empty() { fail Unfinished.no_books }
   for name in names {
-    if not is_from_a_run(folder, name) { fail Foreign { name } }
+    if not is_from_a_run(held, name) { fail Foreign { name } }
   }
 
-  Finished { folder, lock, book_names }
+  Finished { held, book_names }
 }
 
-pub fn Finished.path(self, name: Str) -> Path { path_in(@folder, name) }
+pub fn Finished.reader(self, name: Str) -> io.Reader { @held.reader(name) }
+
+// Opens a file that the user named, which may be this folder's own key or book.
+pub fn Finished.reader_at(self, path: Path) -> io.Reader { @held.by_path(() => io.reader(path)) }
 
 // The number in a book's name, as it's written there.
 pub fn route_digits(book: Str) -> Str { book.trim_prefix("route-").trim_suffix(".csv") }

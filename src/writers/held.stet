@@ -1,0 +1,73 @@
+// A folder that's open and locked. It stays the same folder, even if it's moved, or a link to it is
+// pointed elsewhere.
+pub module
+
+import io
+
+internal type Held { path: Path, pub readonly folder: io.Folder, lock: io.Lock }
+
+// The path that the user gave no longer leads to the folder.
+pub data Changed {}
+
+Changed is Shown {
+  fn text(self) -> LogLine { "the folder changed while it was in use" }
+}
+
+// Makes the folder if it's missing, and waits until no other command is using it.
+internal fn Held.to_write(path: Path) -> Held {
+  claim never uses files except [io.Folder.open_or_create, io.Folder.lock, files.read]
+
+  folder = io.Folder.open_or_create(path)
+  lock = folder.lock()
+  held = Held { path, folder, lock }
+
+  // A town that was moved aside during the wait is no longer the one to replace.
+  held.check_unmoved()
+  held
+}
+
+// Waits for any run that's writing the folder.
+internal fn Held.to_read(path: Path) -> Held {
+  claim never uses files except [io.Folder.lock, files.read]
+  claim if succeeds { io.Folder.lock returned _ }
+
+  folder = io.Folder.open_to_read(path)
+  lock = folder.lock(shared: true)
+  Held { path, folder, lock }
+}
+
+internal fn Held.check_unmoved(self) {
+  (some(named), some(opened)) = (io.stat(@path), @folder.stat()) else fail Changed {}
+  if not named.is_same_file(opened) { fail Changed {} }
+}
+
+// Calls `action`, which goes by a path that may lead through the folder's own. Fails unless that
+// led to this folder both before and after.
+internal fn Held.by_path<T: Owned>(self, action: fn() -> T fails io.Error) -> T {
+  @check_unmoved()
+  found = action() catch e {
+    @check_unmoved()
+    fail e
+  }
+
+  @check_unmoved()
+  found
+}
+
+// An open folder follows no link, so this and `reader` follow one by its path.
+internal fn Held.is_file(self, name: Str) -> Bool {
+  kind = @folder.stat(name)?.kind
+  if kind == :link {
+    @by_path(() => io.stat("{@path}/{name}"))?.kind == :file
+  } else {
+    kind == :file
+  }
+}
+
+internal fn Held.reader(self, name: Str) -> io.Reader {
+  file = @folder.open(name) catch io.Error { reason: :link, .. } {
+    return @by_path(() => io.reader("{@path}/{name}"))
+  }
+
+  file.into_reader()
+}
