@@ -53,3 +53,17 @@ resume_run
 diff -rq gone second
 test $status -eq 1
 grep -q "the folder changed" errors
+
+# Checks that the run in city stopped at this name, and wrote no key.
+check_stopped_at() {
+  test $status -eq 1
+  grep -q "$1 appeared" errors
+  test "$1" = answer-key.csv || test ! -e city/answer-key.csv
+}
+
+# A file of the user's that arrives during a run is kept.
+suspend_run city $city
+echo mine >city/map.svg
+resume_run
+test "$(cat city/map.svg)" = mine
+check_stopped_at map.svg
