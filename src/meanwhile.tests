@@ -102,3 +102,53 @@ test "whenever another town takes its folder's name, a score is of one of the tw
     true
   })
 }
+
+// What's in the folder when a run begins.
+table Start          | has_books: Bool | has_key: Bool | flag: Str {
+  empty              | false           | false         | ""
+  nothing_to_replace | false           | false         | " --replace"
+  unfinished         | true            | false         | " --replace"
+  finished           | true            | true          | " --replace"
+}
+
+test "whenever a file arrives under a name that a run has yet to write, it's kept" with scenarios {
+  set_time_limit(120s)
+  start = each(Start.all)
+  name = each("route-01.csv", "route-02.csv", "map.svg", "answer-key.csv")
+  at_each_operation(operation => {
+    make("fresh", new_town)
+    if start.has_books { make("out", earlier_town) }
+    if start.has_books and not start.has_key { scenarios.remove_file("out/answer-key.csv") }
+    earlier_key = files_in("out").get("answer-key.csv").map(key => copy key)
+
+    (outcome, has_arrived) = sim.pause_at_file_operation(
+      operation,
+      1m,
+      () => run_command("out {new_town}{start.flag}"),
+      _ => arrive(name),
+    )
+    if has_arrived == true {
+      after = files_in("out")
+      expect after.get(name) == "mine".bytes
+      expect outcome.exit_code == 1 and outcome.stdout == "" and outcome.stderr.contains(name)
+      expect name == "answer-key.csv"
+        or after.get("answer-key.csv") is none
+        or after.get("answer-key.csv") == earlier_key
+    }
+
+    has_arrived is not none
+  })
+}
+
+// Saves a file of the user's in `out`, unless the run has already written that name. Nor does it
+// overwrite the earlier file that's next to be removed, since no look can be one step with a
+// removal.
+fn arrive(name: Str) -> Bool {
+  present = files_in("out")
+  is_written = present.get(name) == files_in("fresh").get(name)
+  is_next_to_go = present.keys().min() == name
+  if is_written or is_next_to_go { return false }
+
+  write_file("out/{name}", "mine")
+  true
+}
