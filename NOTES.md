@@ -27,6 +27,7 @@ None.
     or the map. A visit's true consumption is the sum of the monthly town's months since the last one.
 14. Without `--every`, or with `--every 1`, every file is as it was before that option, byte for byte.
 15. No run overwrites another town without `--replace`, even if its folder is moved meanwhile.
+16. No run overwrites or removes a file that arrives while it's running, even with `--replace`.
 
 ## Other rules
 ### Making a town
@@ -72,6 +73,8 @@ None.
   a name makes the run exit with 1 before it changes the folder, even with `--replace`.
 - If the folder is moved, or a link to it is repointed, before a run has begun to clear or write it,
   the run exits with 1 and says that the folder changed. So it does if the folder is removed.
+- A run only notices a file that has arrived when it gets to that name, and it keeps the books that it
+  has written. An earlier run's file that's edited while `--replace` clears the folder counts as arrived.
 
 ### Scoring
 - A finding's meter and visit are plain digits, and leading zeros are allowed. Column names and kinds

@@ -1,4 +1,5 @@
 import cli
+import file_changes
 import io
 import time
 import faults/history { Kind }
@@ -11,7 +12,7 @@ import town/schedule { Interval }
 import town/streets { Count }
 import usage/model { Typical }
 import writers/held { Changed }
-import writers/output { Finished, Foreign, Occupied, Output }
+import writers/output { Arrived, Finished, Foreign, Occupied, Output }
 import ./generate { Plan }
 import ./score
 
@@ -161,7 +162,16 @@ fn summary(plan: Plan, faults: [Kind]) -> Text {
 claim before Output.open(_, _) { routes.divide returned _ }
 
 // Only opening the folder removes anything, and it replaces a run only if the user asked it to.
-claim never uses files except [Output.open, io.Folder.save_with, files.read, Finished.open]
+claim never uses files except [
+  Output.open,
+  file_changes.save_many,
+  file_changes.SaveBatch.stage,
+  files.read,
+  Finished.open,
+]
+
+// No save replaces anything.
+claim before file_changes.SaveBatch.stage(_, _, _, options, _) { options.overwrite == :nothing }
 
 claim before Output.open(_, replace) {
   any cli.read<Options>(_, _, _, _, _) returned options { replace == options.replace }
@@ -191,6 +201,10 @@ fn main() -> u8 {
       Foreign(foreign) => io.report(
         1,
         "meterbooks: {foreign.name} isn't from an earlier run: move it, or choose another folder",
+      )
+      Arrived(arrived) => io.report(
+        1,
+        "meterbooks: {arrived.name} appeared during the run: move it, or choose another folder",
       )
       Changed(changed) => io.report(1, "meterbooks: {changed}")
       io.Error(reason) => io.report(1, "meterbooks: {reason}")

@@ -67,3 +67,19 @@ echo mine >city/map.svg
 resume_run
 test "$(cat city/map.svg)" = mine
 check_stopped_at map.svg
+
+# So is anything else, even with --replace.
+rm -r city
+suspend_run city $city --replace
+mkdir city/route-50.csv
+resume_run
+test -d city/route-50.csv
+check_stopped_at route-50.csv
+
+rm -r city
+suspend_run city $city --replace
+ln -s nothing city/answer-key.csv
+resume_run
+test -L city/answer-key.csv
+test ! -e city/nothing
+check_stopped_at answer-key.csv

@@ -24,6 +24,9 @@ pub data Occupied { name: Text }
 // and it can't stay either, since it would be overwritten or taken for one of the books.
 pub data Foreign { name: Text }
 
+// Something took this name after the run had looked at the folder.
+pub data Arrived { name: Text }
+
 // Clears away an earlier run if `replace` is set. Other files are left alone.
 pub fn Output.open(path: Path, replace: Bool) -> Output {
   claim if not replace {
@@ -36,18 +39,19 @@ pub fn Output.open(path: Path, replace: Bool) -> Output {
     remove_output,
     file_changes.remove_temps,
   ]
-  claim before remove_output(_, name) {
-    name == key_name or any remove_output(_, first) returned _ { first == key_name }
+  claim before remove_output(_, name, _) {
+    name == key_name or any remove_output(_, first, _) returned _ { first == key_name }
   }
 
-  // The key is removed even if it wasn't listed, in case a killed run's removal wasn't synced.
-  claim before remove_output(_, name) {
+  claim before remove_output(_, name, _) {
     name == key_name or any is_from_a_run(_, checked) returned true { checked == name }
   }
 
   held = Held.to_write(path)
   earlier = held.folder.list_names().filter(name => is_output_name(name))
+  var seen = Map<Text, io.Stat>()
   for name in earlier {
+    if held.folder.stat(name) is some(stat) { seen[name] = stat }
     if not is_from_a_run(held, name) { fail Foreign { name } }
   }
 
@@ -58,8 +62,8 @@ pub fn Output.open(path: Path, replace: Bool) -> Output {
     if not replace { fail Occupied { name } }
 
     // The key goes first and is saved last, so it's only ever beside the whole of its own run.
-    remove_output(held.folder, key_name)
-    for stale in earlier { remove_output(held.folder, stale) }
+    remove_output(held.folder, key_name, seen.get(key_name))
+    for stale in earlier { remove_output(held.folder, stale, seen.get(stale)) }
   }
 
   Output { held }
@@ -82,12 +86,26 @@ fn first_line(name: Str) -> Str {
   (if name == key_name { tables.key_header } else { tables.book_header }).trim_end()
 }
 
-// Each removal is on the disk before the next begins, so a power cut can't reorder them.
-fn remove_output(folder: io.Folder, name: Str) {
+// Removes the file if it's still the one that was `seen`. Each removal is on the disk before the
+// next begins, so a power cut can't reorder them.
+fn remove_output(folder: io.Folder, name: Str, seen: io.Stat?) {
   proved require is_output_name(name)
   claim before io.Folder.remove(_, removed, durable) { removed == name and durable }
-  claim if succeeds { io.Folder.remove returned _ }
+  claim before io.Folder.remove(_, _, _) {
+    any io.Folder.stat(_, checked) returned found { checked == name and found == seen }
+  }
 
+  claim if succeeds {
+    io.Folder.remove returned _
+      or (io.Folder.stat(path: name) returned none and io.Folder.sync returned _)
+  }
+
+  found = folder.stat(name) else {
+    folder.sync()  // A killed run may have removed it, and not synced that.
+    return
+  }
+
+  if found != seen { fail Arrived { name } }
   folder.remove(name)
 }
 
@@ -124,10 +142,17 @@ pub fn Output.save_map(self, svg: Str) {
 // The key comes last, so this ends the run.
 pub fn Output.finish_with_key(take self, key: Str) { @save(key_name, add => add(key)) }
 
+// The name is checked and taken in one step, so this overwrites nothing.
 fn Output.save(self, name: Str, fill: fn(fn([u8]) fails io.Error) fails io.Error) {
-  claim if succeeds { io.Folder.save_with returned _ }
+  claim if succeeds {
+    file_changes.SaveBatch.stage returned _ and file_changes.save_many returned _
+  }
 
-  @held.folder.save_with(name, fill: add => fill(add)) catch e {
+  as_new = file_changes.SaveOptions { mode: 0o666, overwrite: :nothing }
+  file_changes.save_many(
+    (edit batch) => batch.stage(@held.folder, name, as_new, add => fill(add))
+  ) catch e {
+    if e.reason is :exists { fail Arrived { name } }
     @held.check_unmoved()  // The folder may have been removed.
     fail e
   }
