@@ -77,6 +77,38 @@ test "findings that can't be used are refused" with scenarios {
   })
 }
 
+test "the findings' header may be in any case, and have spaces around its names" with scenarios {
+  with_sample(
+    "meter,visit,Kind\n1,5,swap\n2,2,rollover\n3,2,stuck\n4,6,rollover\n3,6,stuck\n",
+    () => {
+      outcome = scored("--min-caught 50")
+      expect outcome.exit_code == 3
+        and outcome.stdout.lines() == [
+          "rollover: caught 1, misnamed 1, late 0, missed 0, of 2",
+          "swap: caught 0, misnamed 2, late 0, missed 2, of 4",
+          "stuck: caught 1, misnamed 0, late 0, missed 1, of 2",
+          "false alarms: 0 of 27",
+        ]
+
+      write_file(
+        "findings.csv",
+        "VISIT , kind,Kinds, Meter\n3,rollover,x,3\n7,swap,x,4\n2,swap,x,4\n",
+      )
+      spaced = scored()
+      expect spaced.exit_code == 0
+        and spaced.stdout.lines() == [
+          "rollover: caught 0, misnamed 0, late 0, missed 2, of 2",
+          "swap: caught 0, misnamed 0, late 1, missed 3, of 4",
+          "stuck: caught 0, misnamed 1, late 0, missed 1, of 2",
+          "false alarms: 1 of 27",
+        ]
+
+      write_file("findings.csv", "meter,visit,kind,Kind\n1,5,rollover,swap\n")
+      check_refused("--score findings.csv town", 1, "line 1: there's more than one kind column")
+    },
+  )
+}
+
 test "a folder that doesn't hold a whole run is refused" with scenarios {
   with_sample("meter,visit\n", () => {
     check_refused("--score findings.csv nowhere", 1, "no such file")
