@@ -52,11 +52,48 @@ fn refusal(contents: Str) -> Text {
 
 test "a header needs meter and visit, and has none of the three twice" {
   expect refusal(each("", "\n\n", "\u{feff}")) == "\"found.csv\": it has no header"
-  expect refusal("Meter,visit\n") == "\"found.csv\": line 1: there's no meter column"
+  expect refusal("meters,visit\n") == "\"found.csv\": line 1: there's no meter column"
   expect refusal("meter,last_visit\n") == "\"found.csv\": line 1: there's no visit column"
   name = each("meter", "visit", "kind")
   expect refusal("meter,visit,kind,{name}\n")
     == "\"found.csv\": line 1: there's more than one {name} column"
+}
+
+// A way to write a column's name.
+type Padding = Int where 0 <= it <= 3
+data Spelling { is_upper: [Bool; 5], before: Padding, after: Padding, is_quoted: Bool }
+
+fn Spelling.of(self, name: Str) -> Text {
+  var cell = " ".repeat(@before)
+  for at in 0..name.size {
+    letter = name[at..at + 1]
+    cell.add(if @is_upper[at] { letter.upper_ascii() } else { letter })
+  }
+
+  cell.add(" ".repeat(@after))
+  if @is_quoted { "\"{cell}\"" } else { cell }
+}
+
+test "however the header is spelled, the findings are the same" (
+  meter: Spelling,
+  visit: Spelling,
+  kind: Spelling,
+) {
+  body = "1,3,swap\n2,0,\n2,1,stuck\n"
+  header = "{meter.of("meter")},{visit.of("visit")},{kind.of("kind")}"
+  expect read("{header}\n{body}") == read("meter,visit,kind\n{body}")
+}
+
+test "a column that's spelled in two ways is a repeat" (one: Spelling, other: Spelling) {
+  name = each("meter", "visit", "kind")
+  rest = ["meter", "visit", "kind"].filter(column => column != name).join(",")
+  expect refusal("{one.of(name)},{rest},{other.of(name)}\n")
+    == "\"found.csv\": line 1: there's more than one {name} column"
+}
+
+test "a name that's only like one of the three is another column" {
+  name = each("kinds", "ki nd", "_kind", "\u{212a}ind")
+  expect read("meter,visit,{name}\n1,2,swap\n") == read("meter,visit\n1,2\n")
 }
 
 test "the first wrong row is refused, by the line that it starts on" {
