@@ -77,8 +77,8 @@ None.
   has written. An earlier run's file that's edited while `--replace` clears the folder counts as arrived.
 
 ### Scoring
-- A finding's meter and visit are plain digits, and leading zeros are allowed. Column names and kinds
-  are matched exactly, with their case and any spaces.
+- A finding's meter and visit are plain digits, and leading zeros are allowed. Kinds are matched
+  exactly, with their case and any spaces. Around a column's name, a tab counts as a space.
 - A row of findings is malformed if it has more or fewer cells than the header, or a stray quote. The
   first row that's wrong is the one reported. A line of only spaces is blank.
 - An ignored column may be repeated, and may hold text in any encoding that extends ASCII.

@@ -21,7 +21,8 @@ pub fn read_onto(edit sheets: Sheets, take input: io.Reader) {
   })
 }
 
-fn Columns.of(names: [Text]) -> Columns {
+fn Columns.of(header: [Text]) -> Columns {
+  names = header.map(cell => cell.trim().lower_ascii())
   meter = find_column(names, "meter") else fail BadRow { reason: "there's no meter column" }
   visit = find_column(names, "visit") else fail BadRow { reason: "there's no visit column" }
   Columns { meter, visit, kind: find_column(names, "kind") }
