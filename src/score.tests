@@ -164,6 +164,36 @@ test "each row of the key is compared with the books, in whatever order they com
   })
 }
 
+// Leaves out the rows that start with any of these.
+fn write_key_without(lost: [Text]) {
+  kept = sample.key.lines().filter(row => not lost.any(start => row.starts_with(start)))
+  write_file("town/answer-key.csv", kept.join("\n"))
+}
+
+test "a key that has lost the row for a drop or a repeat is refused" with scenarios {
+  reason = "the key doesn't account for this reading"
+  with_sample("meter,visit\n1,5\n", () => {
+    write_key_without(["1,2,2,", "2,3,2,"])
+    check_refused("--score findings.csv town", 1, "route-01.csv\": line 14: {reason}")
+    write_key_without(["2,4,1,"])
+    check_refused("--score findings.csv --list town", 1, "route-02.csv\": line 13: {reason}")
+  })
+}
+
+test "a key that has lost a swap is still scored if that left no drop" with scenarios {
+  with_sample("meter,visit\n1,7\n3,2\n", () => {
+    write_key_without(["1,1,7,"])
+    outcome = scored()
+    expect outcome.exit_code == 0
+      and outcome.stdout.lines() == [
+        "rollover: caught 0, misnamed 0, late 0, missed 2, of 2",
+        "swap: caught 1, misnamed 0, late 0, missed 2, of 3",
+        "stuck: caught 0, misnamed 0, late 0, missed 2, of 2",
+        "false alarms: 1 of 28",
+      ]
+  })
+}
+
 test "an option that makes a town is refused, even with its default value" with scenarios {
   options = [
     "--seed 1",
