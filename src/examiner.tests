@@ -30,6 +30,35 @@ pub fn examine(books: [Text], key: Str, flags: [Flag]) -> (Text, Text) {
   (summary(rows, faults, sound), "route,meter,visit,kind,verdict\n{mistakes.join("")}")
 }
 
+// Returns the route and the line of the first repeat or drop that the key doesn't account for.
+pub fn first_unaccounted(books: [Text], key: Str) -> (Int, Int)? {
+  faults = csv.decode<KeyRow>(key, ',')
+  for route, book in books {
+    rows = csv.decode<BookRow>(book, ',')
+    for at, row in rows {
+      if row.visit == 0 { continue }
+
+      change = audit.number(row.reading) - audit.number(rows[at - 1].reading)
+      is_stuck = has_fault(faults, row.meter, row.visit, "stuck")
+      may_drop = has_fault(faults, row.meter, row.visit, "rollover")
+        or has_fault(faults, row.meter, row.visit - 1, "swap")
+      if (change == 0 and not is_stuck) or (change < 0 and not may_drop) {
+        return (route + 1, at + 2)
+      }
+    }
+  }
+
+  none
+}
+
+fn has_fault(faults: [KeyRow], meter: Int, visit: Int, kind: Str) -> Bool {
+  faults.any(
+    fault => fault.meter == meter
+      and fault.kind == kind
+      and fault.visit <= visit <= fault.last_visit
+  )
+}
+
 fn verdict(fault: KeyRow, flags: [Flag]) -> Text {
   own = kinds_on(flags, fault.meter, fault.visit, fault.last_visit)
   next = kinds_on(flags, fault.meter, fault.visit + 1, fault.visit + 1)

@@ -554,6 +554,50 @@ test "a run's own key is a perfect score" (seed: u64, town: Town) with scenarios
   })
 }
 
+// What can happen to a row of the key, and still leave a row that fits the books.
+type Damage = lost | cut_to_one_visit | renamed(Kind)
+type Damages = List<(u16, Damage)> where it.size <= 4
+
+fn damaged(key: Str, damages: Damages) -> Text {
+  var rows = key.lines()[1..].map(row => row.split(',').map(cell => "{cell}"))
+  for (choice, damage) in damages {
+    if rows.is_empty() { break }
+
+    at = choice % rows.size
+    rows[at][3] = rows[at][2]
+    match damage {
+      :lost => _ = rows.remove(at)
+      :cut_to_one_visit => {}
+      :renamed(kind) => rows[at][4] = kind.name
+    }
+  }
+
+  "{key.lines()[0]}\n{rows.map(row => "{row.join(",")}\n").join("")}"
+}
+
+test "a damaged key is scored only if it accounts for each repeat and drop" (
+  seed: u64,
+  town: Town,
+  damages: Damages,
+) with scenarios {
+  with_tool(() => {
+    run_ok("out --seed {seed} --meters 5 --routes 3 {town.options}")
+    key = damaged(saved("out/answer-key.csv"), damages)
+    write_file("out/answer-key.csv", key)
+    write_findings([])
+
+    (route, line) = examiner.first_unaccounted(books_in("out", 3), key) else {
+      check_score("found.csv", [])
+      return
+    }
+
+    expect run_command("--score found.csv out") == CommandResult {
+      exit_code: 1,
+      stderr: "meterbooks: \"out/route-0{route}.csv\": line {line}: the key doesn't account for this reading\n",
+    }
+  })
+}
+
 test "the key of a like-sized town is refused" with scenarios {
   other = each("--seed 2", "--year 2026", "--start summer", "--usage 121", "--digits 7")
   with_tool(() => {
