@@ -28,6 +28,7 @@ None.
 14. Without `--every`, or with `--every 1`, every file is as it was before that option, byte for byte.
 15. No run overwrites another town without `--replace`, even if its folder is moved meanwhile.
 16. No run overwrites or removes a file that arrives while it's running, even with `--replace`.
+17. No score is printed for books with a repeat or a drop that their key doesn't account for.
 
 ## Other rules
 ### Making a town
@@ -90,8 +91,12 @@ None.
 - The key's rows may be in any order. It's malformed if two faults share a visit, if a rollover or a
   swap covers several visits, or if a meter is on another route than its book's.
 - A key is also malformed if a row's `date` or `book_reading` isn't what the books have at its `visit`.
-  Leading zeros count, so 71 isn't 0071. Another town's key is still scored if it has no such row,
-  as when it has no faults.
+  Leading zeros count, so 71 isn't 0071. Another town's key is still scored if it has no such row, and
+  accounts for every repeat and drop.
+- A reading that the key doesn't account for is reported after anything else that's wrong with the
+  books or the key, and before the findings are read. It's the first such in the book with the lowest
+  route number.
+- A rollover or a stuck run in the key needn't show as a drop or a repeat in the books.
 - A lost book isn't noticed if no fault or finding is in it.
 - "line N" is the line that an editor shows. Blank lines count, even before the header, and a row with
   a quoted line break is named by the line that it starts on.

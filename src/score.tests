@@ -247,9 +247,20 @@ test "--list has the faults that weren't caught, and the false alarms" with scen
 test "--list goes by meter number, wherever the meter is in the books" with scenarios {
   with_sample("meter,visit\n10,0\n2,9\n2,0\n", () => {
     write_file("town/route-01.csv", sample.first_book.replace("\n1,", "\n10,"))
-    write_file("town/answer-key.csv", sample.key.lines()[0])
-    expect scored("--list").stdout.lines()[1..]
-      == ["1,2,0,,false alarm", "1,2,9,,false alarm", "1,10,0,,false alarm"]
+    write_file("town/answer-key.csv", sample.key.replace("\n1,1,", "\n1,10,"))
+    expect scored("--list").stdout.lines()[1..] == [
+      "1,2,0,,false alarm",
+      "1,2,2,rollover,missed",
+      "1,2,9,,false alarm",
+      "2,3,2,swap,missed",
+      "2,3,5,stuck,missed",
+      "2,3,9,swap,missed",
+      "2,4,1,stuck,missed",
+      "2,4,6,swap,missed",
+      "1,10,0,,false alarm",
+      "1,10,5,rollover,missed",
+      "1,10,7,swap,missed",
+    ]
   })
 }
 

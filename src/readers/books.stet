@@ -5,17 +5,44 @@ import io
 import time
 import faults/history { Kind }
 import faults/register { Digits }
-import scoring/sheet { Mismatch, Sheet, Sheets }
+import scoring/sheet { Mismatch, Sheet, Sheets, Step }
+import writers/held { Changed }
 import writers/output { Finished }
 import ./cited { Cited, Record }
 import ./rows { BadRow, Malformed, each_row, whole_number }
 
 // Returns a sheet for each meter, with its visits and faults, and no findings yet.
 pub fn read(run: Finished) -> Sheets {
+  claim if succeeds {
+    every _, own in result { own.is_accounted_for() }
+  }
+
   var sheets = Sheets(), in_books = Cited.new(cited_visits(run.reader(output.key_name)))
   for name in run.book_names { read_book(edit sheets, edit in_books, run, name) }
   _ = each_body_row(run.reader(output.key_name), row => add_key_row(edit sheets, in_books, row))
+  check_accounted_for(sheets, run)
   sheets
+}
+
+// A key that has lost rows would give a false score.
+fn check_accounted_for(sheets: Sheets, run: Finished) {
+  claim if succeeds {
+    every _, own in sheets { own.is_accounted_for() }
+  }
+
+  if sheets.all((_, own) => own.is_accounted_for()) { return }
+
+  // The sheets don't keep the lines of their visits, so the books are read again.
+  for (_, name) in run.book_names.map(name => (route_of(name), name)).sorted() {
+    _ = each_body_row(run.reader(name), row => {
+      (meter, visit, _) = book_row(row)
+      if sheets.get(meter) is some(own) and own.is_unaccounted(visit) {
+        fail BadRow { reason: "the key doesn't account for this reading" }
+      }
+    })
+  }
+
+  fail Changed {}
 }
 
 // Looks ahead at the key's visits, by meter. It stops at a malformed row, which is reported once
@@ -42,10 +69,8 @@ fn each_body_row(take input: io.Reader, handle: fn([Text]) fails BadRow | Mismat
 }
 
 fn read_book(edit sheets: Sheets, edit in_books: Cited, run: Finished, name: Str) {
-  route = output.route_digits(name).parse_digits(10)
-    else fail Malformed { file: name, line: none, reason: "its route's number is too large" }
-
-  var latest_meter: Int? = none
+  route = route_of(name)
+  var latest_meter: Int? = none, latest_reading: Int? = none
   has_rows = each_body_row(run.reader(name), row => {
     (meter, visit, record) = book_row(row)
     if meter != latest_meter {
@@ -54,17 +79,24 @@ fn read_book(edit sheets: Sheets, edit in_books: Cited, run: Finished, name: Str
       }
 
       latest_meter = meter
+      latest_reading = none
     }
 
     edit own = sheets.get_or_insert(meter, Sheet.new(route))
     if visit != own.visit_count() { fail BadRow { reason: "expected visit {own.visit_count()}" } }
-    own.add_visit()
+    own.add_visit(Step.between(latest_reading, record.reading))
+    latest_reading = record.reading
     in_books.offer(meter, visit, record)
   })
 
   if not has_rows {
     fail Malformed { file: name, line: none, reason: "it has no rows" }
   }
+}
+
+fn route_of(book: Str) -> Int {
+  output.route_digits(book).parse_digits(10)
+    else fail Malformed { file: book, line: none, reason: "its route's number is too large" }
 }
 
 // Returns the row's meter and visit, and what was recorded there.

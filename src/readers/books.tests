@@ -118,3 +118,42 @@ test "the books are reported before the key, and then the key's first row that's
   put("route-013.csv", book)
   expect refusal().starts_with("\"town/route-013.csv\": line 2: ")
 }
+
+const unaccounted = "the key doesn't account for this reading"
+
+// The rows of a meter that has these readings.
+fn rows_of(meter: Int, readings: [Int]) -> Text {
+  var rows = ""
+  for visit, reading in readings {
+    rows.add("{meter},0,0,4,{visit},2025-03-01,{reading.zero_pad(4)}\n")
+  }
+
+  rows
+}
+
+test "only a stuck run accounts for a repeat, even after a swap" {
+  put("route-012.csv", tables.book_header + rows_of(7, [10, 50, 50]))
+  fault = each("2,2,rollover", "2,2,swap", "1,1,swap", "1,1,stuck")
+  put("answer-key.csv", "{tables.key_header}12,7,{fault},2025-03-01,0050,0050,1\n")
+  expect refusal() == "\"town/route-012.csv\": line 4: {unaccounted}"
+}
+
+test "a meter's opening reading isn't compared with another meter's" {
+  put("route-012.csv", "{book}{rows_of(8, [150, 160])}{rows_of(9, [5, 6])}")
+  expect refusal() == "accepted"
+}
+
+test "the reading that's named is the first in the lowest-numbered book, however the names sort" {
+  put("route-100.csv", tables.book_header + rows_of(1, [5, 5]))
+  put("route-020.csv", tables.book_header + rows_of(2, [5, 6]))
+  put("route-20.csv", "{tables.book_header}\n{rows_of(4, [5, 6, 4, 4])}{rows_of(3, [5, 5])}")
+  expect refusal() == "\"town/route-20.csv\": line 5: {unaccounted}"
+}
+
+test "a malformed book or key is reported before a reading that isn't accounted for" {
+  put("route-001.csv", tables.book_header + rows_of(1, [5, 5]))
+  put("answer-key.csv", "{key}12,8,2,2,swap,2025-05-01,0150,0105,55\n")
+  expect refusal() == "\"town/answer-key.csv\": line 3: the books have no such meter"
+  put("route-013.csv", book)
+  expect refusal() == "\"town/route-013.csv\": line 2: meter 7 is in the books twice"
+}

@@ -8,7 +8,7 @@ with Fs, Disk, FileInfo, FileControl = FakeDisk.new()
 // Meters 1 and 2, with visits 0 to 3.
 fn blank_sheets() -> Sheets {
   var blank = Sheet.new(1)
-  for _ in 0..4 { blank.add_visit() }
+  for _ in 0..4 { blank.add_visit(:rise) }
   Map.of_pairs([(1, blank), (2, blank)])
 }
 

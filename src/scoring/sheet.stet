@@ -13,7 +13,15 @@ pub type Verdict = caught | misnamed | late | missed
 pub data Entry { visit: Size, outcome: Outcome }
 pub type Outcome = fault(Kind, Verdict) | false_alarm
 
-data Visit { fault: Kind?, marks: Marks }
+// How a visit's reading compares with its meter's previous one.
+pub type Step = opening | rise | repeat | drop
+
+pub fn Step.between(previous: Int?, reading: Int) -> Step {
+  before = previous else return :opening
+  if reading > before { :rise } else if reading == before { :repeat } else { :drop }
+}
+
+data Visit { step: Step, fault: Kind?, marks: Marks }
 
 // A meter's visits, from the opening one, with its faults and the findings so far.
 pub type Sheet { pub readonly route: Int, visits: List<Visit>, faults: List<Fault> }
@@ -46,7 +54,9 @@ pub fn Sheet.new(route: Int) -> Sheet { Sheet { route, visits: [], faults: [] } 
 
 pub fn Sheet.visit_count(self) -> Size { @visits.size }
 
-pub fn Sheet.add_visit(edit self) { @visits.push(Visit { fault: none, marks: Marks.new() }) }
+pub fn Sheet.add_visit(edit self, step: Step) {
+  @visits.push(Visit { step, fault: none, marks: Marks.new() })
+}
 
 pub fn Sheet.add_fault(edit self, kind: Kind, first: Int, last: Int) fails Mismatch {
   claim if succeeds { @faults == old @faults + [Fault { kind, first, last }] }
@@ -57,6 +67,28 @@ pub fn Sheet.add_fault(edit self, kind: Kind, first: Int, last: Int) fails Misma
 
   for at in first..last + 1 { @visits[at].fault = kind }
   @faults.push(Fault { kind, first, last })
+}
+
+// Whether the faults account for every repeat and drop in the readings.
+pub fn Sheet.is_accounted_for(self) -> Bool {
+  claim result == every at in 0..@visits.size { not @lacks_fault(at) }
+
+  for at in 0..@visits.size {
+    if @is_unaccounted(at) { return false }
+  }
+
+  true
+}
+
+pub fn Sheet.is_unaccounted(self, at: Int) -> Bool {
+  claim result == (0 <= at < @visits.size and @lacks_fault(at))
+
+  visit = @visits.get(at) else return false
+  match visit.step {
+    :opening | :rise => false
+    :repeat => visit.fault != :stuck
+    :drop => visit.fault != :rollover and not (at > 0 and @visits[at - 1].fault == :swap)
+  }
 }
 
 fn Sheet.add_finding(edit self, visit: Int, kind: Kind?) fails Mismatch {
@@ -218,6 +250,14 @@ spec fn Sheet.deserved(self, fault: Fault) -> Verdict {
   next = fault.first + 1
   is_late = fault.kind == :swap and (@has_finding(next, :swap) or @has_finding(next, none))
   if is_late { :late } else { :missed }
+}
+
+spec fn Sheet.lacks_fault(self, at: Int) -> Bool {
+  is_stuck = any fault in @faults { fault.kind == :stuck and fault.first <= at <= fault.last }
+  is_rollover = any fault in @faults { fault.kind == :rollover and fault.first == at }
+  follows_swap = any fault in @faults { fault.kind == :swap and fault.first == at - 1 }
+  step = @visits[at].step
+  (step == :repeat and not is_stuck) or (step == :drop and not is_rollover and not follows_swap)
 }
 
 spec fn Sheet.is_wrongly_flagged(self, at: Int) -> Bool {

@@ -1,7 +1,7 @@
 // Visits 0 to 9, with a rollover at 1, a stuck run from 2 to 4, and swaps at 6 and at the very end.
 fn unlucky_sheet() -> Sheet {
   var sheet = Sheet.new(1)
-  for _ in 0..10 { sheet.add_visit() }
+  for _ in 0..10 { sheet.add_visit(:rise) }
   sheet.add_fault(:swap, 9, 9)
   sheet.add_fault(:rollover, 1, 1)
   sheet.add_fault(:stuck, 2, 4)
