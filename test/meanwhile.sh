@@ -45,6 +45,15 @@ diff -rq town second
 diff -rq first whole
 test $status -eq 0
 
+# A run that's waiting its turn doesn't replace a town that has been moved aside meanwhile.
+suspend_run queue $city
+"$PROGRAM" queue --replace 2>/dev/null &
+sleep 0.5
+mv queue queue.old
+resume_run
+wait
+diff -rq queue.old whole
+
 # If its folder is removed, it says so.
 suspend_run gone $city
 rm -r gone
