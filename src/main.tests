@@ -344,6 +344,13 @@ test "each meter is on the map where its book says" (seed: u64, meters: SmallTow
   })
 }
 
+test "each meter is on the map where its book says, where the streets bend sharply" with scenarios {
+  with_tool(() => {
+    run_ok("out --seed 12822756884223758090 --meters 86 --routes 3 --seasons 1")
+    survey.check_positions(houses_in("out", 3), saved("out/map.svg"))
+  })
+}
+
 // Every file that a run of up to three routes might leave.
 const file_names: List<Text> = [
   "answer-key.csv", "map.svg", "route-01.csv", "route-02.csv", "route-03.csv",

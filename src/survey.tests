@@ -160,18 +160,22 @@ fn lots_on(map: Str) -> Map<Int, (F64, F64)> {
   lots
 }
 
-// Measures the map with its own scale bar. North is up, and the books round to whole metres.
+// Measures the map with its own scale bar. North is up.
 pub fn check_positions(town: [House], map: Str) {
   bar = map.cut_text("v8h-").1 else panic("the map has a scale bar")
   pixels_per_metre = float(bar.cut('v').0) / float(between(bar, `"end">`, " m").replace(",", ""))
+
+  // For each of two houses, the book rounds by up to 0.5 m, and the streets' bend puts the middle
+  // of the lot's corners up to 0.17 m from the meter. The scale bar's rounding adds up to 0.05 m.
+  slack = 2.0 * (0.5 + 0.17) + 0.05
 
   lots = lots_on(map)
   expect lots.size == town.size
   (first_x, first_y) = lots[town[0].meter]
   for house in town {
     (x, y) = lots[house.meter]
-    expect ((x - first_x) / pixels_per_metre - F64(house.east - town[0].east)).abs() < 1.2
-    expect ((first_y - y) / pixels_per_metre - F64(house.north - town[0].north)).abs() < 1.2
+    expect ((x - first_x) / pixels_per_metre - F64(house.east - town[0].east)).abs() < slack
+    expect ((first_y - y) / pixels_per_metre - F64(house.north - town[0].north)).abs() < slack
   }
 
   // Positions are from the town's centre, so a house is within half a block of it, give or take
