@@ -72,8 +72,9 @@ None.
   any line ending or byte-order mark, and more after that unless it's the key. So an edited book, or
   your own readings under the books' header and such a name, are removed too. Anything else with such
   a name makes the run exit with 1 before it changes the folder, even with `--replace`.
-- If the folder is moved, or a link to it is repointed, before a run has begun to clear or write it,
-  the run exits with 1 and says that the folder changed. So it does if the folder is removed.
+- If the folder is moved, or a link to it is repointed, while a run is waiting its turn, the run exits
+  with 1 and says that the folder changed. So it does if the folder is removed. A run that has begun to
+  write finishes in the moved folder.
 - A run only notices a file that has arrived when it gets to that name, and it keeps the books that it
   has written. An earlier run's file that's edited while `--replace` clears the folder counts as arrived.
 
