@@ -15,20 +15,20 @@ None.
    several visits in a row.
 5. The same seed and options give the same files, byte for byte.
 6. Usage changes smoothly from house to house and from month to month.
-7. An answer key never sits beside books from another run.
-8. No run removes or changes a file unless both its name and its first line are those of a run's.
-9. Every fault gets exactly one verdict, and the list agrees with the counts. A run's own key, given
-   as findings, catches everything with no false alarm.
-10. Reordering or repeating findings never changes the score.
-11. Scoring creates, changes and removes nothing, and never mixes two runs, even while another run
+7. How often the meters are read never changes their places, their routes, what each household uses,
+   or the map. A visit's true consumption is the sum of the monthly town's months since the last one.
+8. An answer key never sits beside books from another run.
+9. No run changes a file that's in its folder, or that arrives there. It removes one only with
+   `--replace`, and only if the file was there when the run began, with both the name and the first
+   line of a run's. That holds even if the folder is moved meanwhile. The one exception is a hidden
+   file that a killed save left behind.
+10. Every fault gets exactly one verdict, and the list agrees with the counts. Reordering or repeating
+    findings never changes the score.
+11. Any town that the program can make can be scored, and its own key, given as findings, catches
+    everything with no false alarm.
+12. Scoring creates, changes and removes nothing, and never mixes two runs, even while another run
     replaces the folder.
-12. Any town that the program can make can be scored.
-13. How often the meters are read never changes their places, their routes, what each household uses,
-    or the map. A visit's true consumption is the sum of the monthly town's months since the last one.
-14. Without `--every`, or with `--every 1`, every file is as it was before that option, byte for byte.
-15. No run overwrites another town without `--replace`, even if its folder is moved meanwhile.
-16. No run overwrites or removes a file that arrives while it's running, even with `--replace`.
-17. No score is printed for books with a repeat or a drop that their key doesn't account for.
+13. No score is printed for books with a repeat or a drop that their key doesn't account for.
 
 ## Other rules
 ### Making a town
