@@ -7,6 +7,7 @@ import faults/history { Kind }
 import faults/register { Digits }
 import scoring/sheet { Mismatch, Sheet, Sheets, Step }
 import writers/held { Changed }
+import writers/names { key_name }
 import writers/output { Finished }
 import ./cited { Cited, Record }
 import ./rows { BadRow, Malformed, each_row, whole_number }
@@ -17,9 +18,9 @@ pub fn read(run: Finished) -> Sheets {
     every _, own in result { own.is_accounted_for() }
   }
 
-  var sheets = Sheets(), in_books = Cited.new(cited_visits(run.reader(output.key_name)))
+  var sheets = Sheets(), in_books = Cited.new(cited_visits(run.reader(key_name)))
   for name in run.book_names { read_book(edit sheets, edit in_books, run, name) }
-  _ = each_body_row(run.reader(output.key_name), row => add_key_row(edit sheets, in_books, row))
+  _ = each_body_row(run.reader(key_name), row => add_key_row(edit sheets, in_books, row))
   check_accounted_for(sheets, run)
   sheets
 }
@@ -95,7 +96,8 @@ fn read_book(edit sheets: Sheets, edit in_books: Cited, run: Finished, name: Str
 }
 
 fn route_of(book: Str) -> Int {
-  output.route_digits(book).parse_digits(10)
+  digits = names.route_digits(book) else panic("that's a book's name")
+  digits.parse_digits(10)
     else fail Malformed { file: book, line: none, reason: "its route's number is too large" }
 }
 

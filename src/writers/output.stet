@@ -6,10 +6,8 @@ import io
 import town/streets { Count }
 import ./held { Held }
 import ./map
+import ./names { book_name, is_book_name, is_output_name, key_name, map_name }
 import ./tables
-
-const map_name = "map.svg"
-pub const key_name = "answer-key.csv"
 
 // This many bytes are more than the first line of any of a run's files.
 const max_first_line = 1000
@@ -109,19 +107,6 @@ fn remove_output(folder: io.Folder, name: Str, seen: io.Stat?) {
   folder.remove(name)
 }
 
-fn is_output_name(name: Str) -> Bool {
-  claim if result and name != "answer-key.csv" and name != "map.svg" {
-    name.size >= 12
-      and name.starts_with("route-")
-      and name.ends_with(".csv")
-      and every at in 6..name.size - 4 { name[at].is_digit() }
-  }
-
-  if name == key_name or name == map_name { return true }
-  number = name.strip_prefix("route-")?.strip_suffix(".csv") else return false
-  number.size >= 2 and number.bytes.all(byte => byte.is_digit())
-}
-
 pub fn Output.save_book(
   self,
   route: Count,
@@ -170,11 +155,11 @@ pub fn Finished.open(path: Path) -> Finished {
   claim before io.Folder.list_names(_, _) { Held.to_read returned _ }
 
   held = Held.to_read(path)
-  names = held.folder.list_names().filter(name => is_output_name(name) and name != map_name)
-  book_names = names.filter(name => name != key_name)
-  if not names.has(key_name) { fail Unfinished.no_key }
+  needed = held.folder.list_names().filter(name => name == key_name or is_book_name(name))
+  book_names = needed.filter(name => name != key_name)
+  if not needed.has(key_name) { fail Unfinished.no_key }
   if book_names.is_empty() { fail Unfinished.no_books }
-  for name in names {
+  for name in needed {
     if not is_from_a_run(held, name) { fail Foreign { name } }
   }
 
@@ -185,16 +170,3 @@ pub fn Finished.reader(self, name: Str) -> io.Reader { @held.reader(name) }
 
 // Opens a file that the user named, which may be this folder's own key or book.
 pub fn Finished.reader_at(self, path: Path) -> io.Reader { @held.by_path(() => io.reader(path)) }
-
-// The number in a book's name, as it's written there.
-pub fn route_digits(book: Str) -> Str { book.trim_prefix("route-").trim_suffix(".csv") }
-
-// The numbers are padded so that the books sort in order.
-fn book_name(route: Count, route_count: Count) -> Text {
-  "route-{route.zero_pad(max(2, "{route_count}".size))}.csv"
-}
-
-expect book_name(3, 6) == "route-03.csv"
-expect book_name(3, 100) == "route-003.csv"
-expect is_output_name(book_name(each(1, 10, 1000), 1000))
-expect not is_output_name(each("route-.csv", "route-1.csv", "route-north.csv", "route-01.csv.bak"))
