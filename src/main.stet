@@ -5,6 +5,7 @@ import time
 import faults/history { Kind }
 import faults/inject { Rate, Rates }
 import faults/register { Digits }
+import readers/finished { Finished }
 import scoring/limits { AlarmCount, Limits, Percent }
 import town/calendar { Calendar, Season }
 import town/routes
@@ -12,7 +13,8 @@ import town/schedule { Interval }
 import town/streets { Count }
 import usage/model { Typical }
 import writers/held { Changed }
-import writers/output { Arrived, Finished, Foreign, Occupied, Output }
+import writers/origin { Foreign }
+import writers/output { Arrived, Occupied, Output }
 import ./generate { Plan }
 import ./score
 

@@ -2,12 +2,13 @@
 import io
 import readers/books
 import readers/findings
+import readers/finished { Finished, Unfinished }
 import readers/rows { Malformed }
 import scoring/limits { Limits }
 import scoring/sheet { Sheets }
 import scoring/totals { Totals }
 import writers/held { Changed }
-import writers/output { Finished, Foreign, Unfinished }
+import writers/origin { Foreign }
 import writers/report
 
 // Returns the exit code.

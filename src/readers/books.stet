@@ -8,8 +8,8 @@ import faults/register { Digits }
 import scoring/sheet { Mismatch, Sheet, Sheets, Step }
 import writers/held { Changed }
 import writers/names { key_name }
-import writers/output { Finished }
 import ./cited { Cited, Record }
+import ./finished { Finished }
 import ./rows { BadRow, Malformed, each_row, whole_number }
 
 // Returns a sheet for each meter, with its visits and faults, and no findings yet.

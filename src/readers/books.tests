@@ -1,6 +1,6 @@
 import system { FakeDisk }
 import scoring/sheet { Entry }
-import writers/output { Foreign }
+import writers/origin { Foreign }
 import writers/tables
 
 with Fs, Disk, FileInfo, FileControl = small_run()

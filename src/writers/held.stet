@@ -1,10 +1,13 @@
 // A folder that's open and locked. It stays the same folder, even if it's moved, or a link to it is
 // pointed elsewhere.
+//
+// Scoring holds its folder too. This is among the writers because even a shared lock counts as more
+// than reading files, which package.stet allows only here.
 pub module
 
 import io
 
-internal type Held { path: Path, pub readonly folder: io.Folder, lock: io.Lock }
+pub type Held { path: Path, internal readonly folder: io.Folder, lock: io.Lock }
 
 // The path that the user gave no longer leads to the folder.
 pub data Changed {}
@@ -27,7 +30,7 @@ internal fn Held.to_write(path: Path) -> Held {
 }
 
 // Waits for any run that's writing the folder.
-internal fn Held.to_read(path: Path) -> Held {
+pub fn Held.to_read(path: Path) -> Held {
   claim never uses files except [io.Folder.lock, files.read]
   claim if succeeds { io.Folder.lock returned _ }
 
@@ -43,7 +46,7 @@ internal fn Held.check_unmoved(self) {
 
 // Calls `action`, which goes by a path that may lead through the folder's own. Fails unless that
 // led to this folder both before and after.
-internal fn Held.by_path<T: Owned>(self, action: fn() -> T fails io.Error) -> T {
+pub fn Held.by_path<T: Owned>(self, action: fn() -> T fails io.Error) -> T {
   @check_unmoved()
   found = action() catch e {
     @check_unmoved()
@@ -53,6 +56,8 @@ internal fn Held.by_path<T: Owned>(self, action: fn() -> T fails io.Error) -> T 
   @check_unmoved()
   found
 }
+
+pub fn Held.list_names(self) -> List<Text> { @folder.list_names() }
 
 // An open folder follows no link, so this and `reader` follow one by its path.
 internal fn Held.is_file(self, name: Str) -> Bool {
@@ -64,7 +69,7 @@ internal fn Held.is_file(self, name: Str) -> Bool {
   }
 }
 
-internal fn Held.reader(self, name: Str) -> io.Reader {
+pub fn Held.reader(self, name: Str) -> io.Reader {
   file = @folder.open(name) catch io.Error { reason: :link, .. } {
     return @by_path(() => io.reader("{@path}/{name}"))
   }

@@ -5,22 +5,14 @@ import file_changes
 import io
 import town/streets { Count }
 import ./held { Held }
-import ./map
-import ./names { book_name, is_book_name, is_output_name, key_name, map_name }
-import ./tables
-
-// This many bytes are more than the first line of any of a run's files.
-const max_first_line = 1000
+import ./names { book_name, is_output_name, key_name, map_name }
+import ./origin { Foreign, is_from_a_run }
 
 // Another run waits for the lock, so that two towns' files aren't mixed.
 pub type Output { held: Held }
 
 // The folder has an earlier run's file.
 pub data Occupied { name: Text }
-
-// The folder has something with a name that runs use, but which no run wrote. It can't be removed,
-// and it can't stay either, since it would be overwritten or taken for one of the books.
-pub data Foreign { name: Text }
 
 // Something took this name after the run had looked at the folder.
 pub data Arrived { name: Text }
@@ -46,7 +38,7 @@ pub fn Output.open(path: Path, replace: Bool) -> Output {
   }
 
   held = Held.to_write(path)
-  earlier = held.folder.list_names().filter(name => is_output_name(name))
+  earlier = held.list_names().filter(name => is_output_name(name))
   var seen = Map<Text, io.Stat>()
   for name in earlier {
     if held.folder.stat(name) is some(stat) { seen[name] = stat }
@@ -65,23 +57,6 @@ pub fn Output.open(path: Path, replace: Bool) -> Output {
   }
 
   Output { held }
-}
-
-// Goes by the file's first line. A save is all or nothing, so even a killed run's files have
-// theirs.
-fn is_from_a_run(held: Held, name: Str) -> Bool {
-  if not held.is_file(name) { return false }
-
-  var reader = held.reader(name)
-  line = reader.read_line(max_first_line) catch io.Error { reason: :too_large, .. } { return false }
-
-  // Only the key can end there, if the town has no faults.
-  line == first_line(name).bytes and (name == key_name or reader.next() is not none)
-}
-
-fn first_line(name: Str) -> Str {
-  if name == map_name { return map.opening_tag }
-  (if name == key_name { tables.key_header } else { tables.book_header }).trim_end()
 }
 
 // Removes the file if it's still the one that was `seen`. Each removal is on the disk before the
@@ -142,31 +117,3 @@ fn Output.save(self, name: Str, fill: fn(fn([u8]) fails io.Error) fails io.Error
     fail e
   }
 }
-
-// A folder that's being read. No run can change it until this is dropped.
-pub type Finished { held: Held, pub readonly book_names: List<Text> }
-
-// The folder doesn't hold a whole run.
-pub type Unfinished = no_key | no_books
-
-// Waits for any run that's writing the folder, and checks the first lines of the key and the books.
-pub fn Finished.open(path: Path) -> Finished {
-  claim never uses files except [files.read, Held.to_read]
-  claim before io.Folder.list_names(_, _) { Held.to_read returned _ }
-
-  held = Held.to_read(path)
-  needed = held.folder.list_names().filter(name => name == key_name or is_book_name(name))
-  book_names = needed.filter(name => name != key_name)
-  if not needed.has(key_name) { fail Unfinished.no_key }
-  if book_names.is_empty() { fail Unfinished.no_books }
-  for name in needed {
-    if not is_from_a_run(held, name) { fail Foreign { name } }
-  }
-
-  Finished { held, book_names }
-}
-
-pub fn Finished.reader(self, name: Str) -> io.Reader { @held.reader(name) }
-
-// Opens a file that the user named, which may be this folder's own key or book.
-pub fn Finished.reader_at(self, path: Path) -> io.Reader { @held.by_path(() => io.reader(path)) }
