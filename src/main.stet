@@ -12,9 +12,9 @@ import town/routes
 import town/schedule { Interval }
 import town/streets { Count }
 import usage/model { Typical }
-import writers/held { Changed }
+import writers/held { Arrived, Changed }
 import writers/origin { Foreign }
-import writers/output { Arrived, Occupied, Output }
+import writers/output { Occupied, Output }
 import ./generate { Plan }
 import ./score
 

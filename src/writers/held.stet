@@ -16,6 +16,9 @@ Changed is Shown {
   fn text(self) -> LogLine { "the folder changed while it was in use" }
 }
 
+// Something took this name after the run had looked at the folder.
+pub data Arrived { name: Text }
+
 // Makes the folder if it's missing, and waits until no other command is using it.
 internal fn Held.to_write(path: Path) -> Held {
   claim never uses files except [io.Folder.open_or_create, io.Folder.lock, files.read]
