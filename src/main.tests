@@ -7,18 +7,8 @@ import server/scenarios {
 import usage/model { Typical }
 import ./audit
 import ./examiner { Flag }
+import ./harness { files_in, new_town, no_faults, old_town, run_ok, saved, with_tool }
 import ./survey { House }
-
-fn with_tool(scene: fn()) {
-  scenarios.run(main, autostart: false, files: [("notes", "mine")], scene)
-}
-
-fn saved(path: Str) -> Text { read_file(path) else panic("{path} wasn't written") }
-
-fn run_ok(arguments: Str) {
-  outcome = run_command(arguments)
-  expect outcome.stderr == "" and outcome.exit_code == 0
-}
 
 test "each route gets a book, with an opening visit and three in each season" with scenarios {
   with_tool(() => {
@@ -76,6 +66,7 @@ test "a wrong option leaves an earlier run alone, even with --replace" with scen
 
 test "a folder that can't be made is reported" with scenarios {
   with_tool(() => {
+    write_file("notes", "mine")
     outcome = run_command("notes")
     expect outcome.exit_code == 1 and outcome.stderr.starts_with("meterbooks: ")
     expect saved("notes") == "mine"
@@ -121,8 +112,6 @@ test "the key explains the books exactly" (seed: u64, town: Town) with scenarios
     audit.check_files(books_in("out", 3), saved("out/answer-key.csv"))
   })
 }
-
-const no_faults = "--rollover-rate 0 --swap-rate 0 --stuck-rate 0"
 
 fn houses_in(folder: Str, route_count: Int) -> List<House> {
   survey.houses(books_in(folder, route_count), saved("{folder}/answer-key.csv"))
@@ -234,7 +223,7 @@ test "a meter only sticks if it has three visits after the opening one" with sce
 test "the key has the consumption that the same town shows without faults" with scenarios {
   with_tool(() => {
     town = "--meters 40 --routes 1 --digits 5"
-    run_ok("sound {town} --rollover-rate 0 --swap-rate 0 --stuck-rate 0")
+    run_ok("sound {town} {no_faults}")
     run_ok("faulty {town} --rollover-rate 1 --swap-rate 0.1 --stuck-rate 1")
     expect saved("sound/answer-key.csv").lines().size == 1
     audit.check_consumption(saved("sound/route-01.csv"), saved("faulty/answer-key.csv"))
@@ -309,7 +298,7 @@ test "no interval changes the town, its usage or its map" (
 
 test "the map has what a meter's book adds up to in a year" with scenarios {
   with_tool(() => {
-    town = "--meters 9 --routes 2 --digits 6 --rollover-rate 0 --swap-rate 0 --stuck-rate 0"
+    town = "--meters 9 --routes 2 --digits 6 {no_faults}"
     run_ok("two-years {town} --seasons 8")
     map = saved("two-years/map.svg")
     for at, book in books_in("two-years", 2) {
@@ -351,18 +340,6 @@ test "each meter is on the map where its book says, where the streets bend sharp
   })
 }
 
-// Every file that a run of up to three routes might leave.
-const file_names: List<Text> = [
-  "answer-key.csv", "map.svg", "route-01.csv", "route-02.csv", "route-03.csv",
-]
-
-fn files_in(folder: Str) -> List<List<u8>?> {
-  file_names.map(name => read_file_bytes("{folder}/{name}"))
-}
-
-const old_town = "--meters 6 --routes 3 --seasons 1 --swap-rate 0.5 --seed 1"
-const new_town = "--meters 4 --routes 2 --seasons 1 --swap-rate 0.5 --seed 2"
-
 test "an earlier run is only replaced on request, and then wholly" with scenarios {
   with_tool(() => {
     run_ok("fresh {new_town}")
@@ -378,8 +355,8 @@ test "an earlier run is only replaced on request, and then wholly" with scenario
     expect files_in("out") == before
 
     run_ok("out {new_town} --replace")
+    write_file("fresh/route-plan.csv", "mine")
     expect files_in("out") == files_in("fresh")
-    expect saved("out/route-plan.csv") == "mine"
   })
 }
 
@@ -445,8 +422,7 @@ test "no run removes or changes a file that didn't come from a run" (
     outcome = run_command("out {new_town}{flag}")
     if is_output and replace {
       run_ok("fresh {new_town}")
-      expect outcome.exit_code == 0 and names_in("out") == names_in("fresh")
-      expect files_in("out") == files_in("fresh")
+      expect outcome.exit_code == 0 and files_in("out") == files_in("fresh")
       return
     }
 
@@ -471,7 +447,7 @@ test "whatever is left of an earlier run is replaced, even with other line endin
   with_tool(() => {
     run_ok("fresh {new_town}")
     run_ok("old {old_town}")
-    for at, name in file_names {
+    for at, name in files_in("old").keys().sorted() {
       var text = saved("old/{name}")
       if has_crlf { text = text.replace("\n", "\r\n") }
       if has_byte_order_mark { text.insert(0, "\u{feff}") }
@@ -502,18 +478,13 @@ test "whatever fails, a key is only beside the whole of its own run" with scenar
   })
 }
 
-// Every file in the folder, including hidden ones.
-fn names_in(folder: Str) -> List<Text> {
-  paths = scenarios.main_host().edit_disk(disk => disk.files.keys())
-  paths.filter_map(path => path.strip_prefix("{folder}/").map(name => "{name}")).sorted()
-}
-
 test "nothing of a killed run is left once it has been replaced" with scenarios {
   with_tool(() => {
     simulate(() => { _ = run_command("out {old_town}") })
 
     run_ok("out {new_town} --replace")
-    expect names_in("out") == ["answer-key.csv", "map.svg", "route-01.csv", "route-02.csv"]
+    expect files_in("out").keys().sorted()
+      == ["answer-key.csv", "map.svg", "route-01.csv", "route-02.csv"]
   })
 }
 

@@ -2,27 +2,9 @@
 // as another program would, without the lock.
 import sim
 import server/scenarios { CommandResult, run_command, write_file }
-import ./main
+import ./harness { files_in, new_town, no_faults, old_town, run_ok, with_tool }
 
-const earlier_town = "--meters 6 --routes 3 --seasons 1 --swap-rate 0.5 --seed 1"
-const new_town = "--meters 4 --routes 2 --seasons 1 --swap-rate 0.5 --seed 2"
-
-const other_town =
-  "--meters 6 --routes 3 --seasons 2 --rollover-rate 0 --swap-rate 0 --stuck-rate 0"
-
-fn with_tool(scene: fn()) { scenarios.run(main.main, autostart: false, scene) }
-
-fn make(folder: Str, town: Str) { expect run_command("{folder} {town}").exit_code == 0 }
-
-// Every file in the folder, by name, including hidden ones.
-fn files_in(folder: Str) -> Map<Text, List<u8>> {
-  var found = Map<Text, List<u8>>()
-  for path, contents in scenarios.main_host().edit_disk(disk => disk.files) {
-    if path.strip_prefix("{folder}/") is some(name) { found[name] = contents }
-  }
-
-  found
-}
+const other_town = "--meters 6 --routes 3 --seasons 2 " + no_faults
 
 fn move(from: Path, to: Path) {
   outcome = scenarios.main_host().edit_disk(disk => {
@@ -64,9 +46,9 @@ fn says_folder_changed(outcome: CommandResult) -> Bool {
 test "whenever another town takes its folder's name, a run keeps to one of the two" with scenarios {
   replace = each(false, true)
   at_each_operation(operation => {
-    make("fresh", new_town)
-    make("other", other_town)
-    if replace { make("out", earlier_town) } else { write_file("out/notes", "mine") }
+    run_ok("fresh {new_town}")
+    run_ok("other {other_town}")
+    if replace { run_ok("out {old_town}") } else { write_file("out/notes", "mine") }
     first = files_in("out")
     second = files_in("other")
 
@@ -93,8 +75,8 @@ test "whenever another town takes its folder's name, a score is of one of the tw
   command = "--score {findings} out"
   at_each_operation(operation => {
     write_file("none.csv", "meter,visit\n")
-    make("other", other_town)
-    make("out", earlier_town)
+    run_ok("other {other_town}")
+    run_ok("out {old_town}")
     of_first = run_command(command)
 
     outcome = interrupted(command, operation, exchange_folders) else return false
@@ -116,8 +98,8 @@ test "whenever a file arrives under a name that a run has yet to write, it's kep
   start = each(Start.all)
   name = each("route-01.csv", "route-02.csv", "map.svg", "answer-key.csv")
   at_each_operation(operation => {
-    make("fresh", new_town)
-    if start.has_books { make("out", earlier_town) }
+    run_ok("fresh {new_town}")
+    if start.has_books { run_ok("out {old_town}") }
     if start.has_books and not start.has_key { scenarios.remove_file("out/answer-key.csv") }
     earlier_key = files_in("out").get("answer-key.csv").map(key => copy key)
 

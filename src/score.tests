@@ -1,10 +1,10 @@
 // These tests run the real main on a simulated machine.
 import server/scenarios { CommandResult, run_command, write_file }
-import ./main
+import ./harness { check_refused, with_tool }
 import ./sample
 
 fn with_sample(findings_text: Str, scene: fn()) {
-  scenarios.run(main.main, autostart: false, () => {
+  with_tool(() => {
     write_file("town/route-01.csv", sample.first_book)
     write_file("town/route-02.csv", sample.second_book)
     write_file("town/answer-key.csv", sample.key)
@@ -61,12 +61,6 @@ test "it prints each kind's verdicts, and the false alarms" with scenarios {
   ] {
     with_sample(given, () => { expect scored() == CommandResult { stdout } })
   }
-}
-
-fn check_refused(arguments: Str, exit_code: Int, message: Str) {
-  outcome = run_command(arguments)
-  expect outcome.stdout == "" and outcome.exit_code == exit_code
-  expect outcome.stderr.contains(message)
 }
 
 test "findings that can't be used are refused" with scenarios {

@@ -1,0 +1,34 @@
+// What the tests share that run the real main on a simulated machine.
+import server/scenarios { read_file, run_command }
+import ./main
+
+pub const no_faults = "--rollover-rate 0 --swap-rate 0 --stuck-rate 0"
+
+// Two small towns, with no file the same. The old one has a book that the new one lacks.
+pub const old_town = "--meters 6 --routes 3 --seasons 1 --swap-rate 0.5 --seed 1"
+pub const new_town = "--meters 4 --routes 2 --seasons 1 --swap-rate 0.5 --seed 2"
+
+pub fn with_tool(scene: fn()) { scenarios.run(main.main, autostart: false, scene) }
+
+pub fn run_ok(arguments: Str) {
+  outcome = run_command(arguments)
+  expect outcome.stderr == "" and outcome.exit_code == 0
+}
+
+pub fn check_refused(arguments: Str, exit_code: Int, message: Str) {
+  outcome = run_command(arguments)
+  expect outcome.stdout == "" and outcome.exit_code == exit_code
+  expect outcome.stderr.contains(message)
+}
+
+pub fn saved(path: Str) -> Text { read_file(path) else panic("{path} wasn't written") }
+
+// Every file in the folder, by name, including hidden ones.
+pub fn files_in(folder: Str) -> Map<Text, List<u8>> {
+  var found = Map<Text, List<u8>>()
+  for path, contents in scenarios.main_host().edit_disk(disk => disk.files) {
+    if path.strip_prefix("{folder}/") is some(name) { found[name] = contents }
+  }
+
+  found
+}
