@@ -1,13 +1,13 @@
 // These tests run the real main on a simulated machine.
 import csv
-import random
 import server/scenarios {
   CommandResult, check_concurrent, read_file, read_file_bytes, run_command, write_file,
 }
 import usage/model { Typical }
 import ./audit
-import ./examiner { Flag }
-import ./harness { files_in, new_town, no_faults, old_town, run_ok, saved, with_tool }
+import ./harness {
+  Town, books_in, files_in, new_town, no_faults, old_town, run_ok, saved, with_tool,
+}
 import ./survey { House }
 
 test "each route gets a book, with an opening visit and three in each season" with scenarios {
@@ -84,26 +84,6 @@ test "a folder may end in /." with scenarios {
       "false alarms: 0 of 29627",
     ]
   })
-}
-
-fn books_in(folder: Str, route_count: Int) -> List<Text> {
-  List.filled_by(route_count, at => saved("{folder}/route-{(at + 1).zero_pad(2)}.csv"))
-}
-
-// From the ordinary to the most crowded, where narrow registers roll over every few visits.
-table Town        | options: Str {
-  ordinary        | ""
-  crowded         | "--rollover-rate 1 --swap-rate 1 --stuck-rate 1"
-  narrowest       | "--digits 2 --usage 24 --swap-rate 0.5 --stuck-rate 0.5"
-  frugal          | "--digits 2 --digits 3 --usage 1 --rollover-rate 0.5 --swap-rate 0.5 --stuck-rate 0.5"
-  narrow_and_long | "--digits 3 --usage 249 --seasons 21 --swap-rate 0.3 --stuck-rate 1"
-  widest          | "--digits 18 --usage 1000000000000 --rollover-rate 1 --swap-rate 0.3"
-  shortest        | "--seasons 1 --rollover-rate 1 --swap-rate 1 --stuck-rate 0.5"
-  quarterly       | "--every 3 --rollover-rate 1 --swap-rate 0.5 --stuck-rate 0.5"
-  narrow_yearly   | "--every 12 --digits 2 --usage 2 --seasons 48 --swap-rate 0.5 --stuck-rate 0.5"
-  narrow_twice    | "--every 6 --digits 3 --usage 41 --seasons 30 --swap-rate 0.3 --stuck-rate 1"
-  widest_yearly   | "--every 12 --digits 14 --usage 1000000000000 --seasons 40 --swap-rate 0.3"
-  read_once       | "--every 3 --seasons 1 --rollover-rate 0.5 --swap-rate 1 --stuck-rate 1"
 }
 
 test "the key explains the books exactly" (seed: u64, town: Town) with scenarios {
@@ -485,144 +465,5 @@ test "nothing of a killed run is left once it has been replaced" with scenarios 
     run_ok("out {new_town} --replace")
     expect files_in("out").keys().sorted()
       == ["answer-key.csv", "map.svg", "route-01.csv", "route-02.csv"]
-  })
-}
-
-fn check_score(findings: Str, flags: [Flag]) {
-  (counts, list) = examiner.examine(books_in("out", 3), saved("out/answer-key.csv"), flags)
-  expect run_command("--score {findings} out") == CommandResult { stdout: counts }
-  expect run_command("--score {findings} --list out") == CommandResult { stdout: list }
-}
-
-fn write_findings(flags: [Flag]) {
-  rows = flags.map(flag => "{flag.kind},{flag.meter},{flag.visit}\n")
-  write_file("found.csv", "kind,meter,visit\n{rows.join("")}")
-}
-
-test "a score is the examiner's, however the findings are ordered or repeated" (
-  seed: u64,
-  town: Town,
-  flag_count: u8,
-) with scenarios {
-  with_tool(() => {
-    run_ok("out --seed {seed} --meters 11 --routes 3 {town.options}")
-    rows = books_in("out", 3).flat_map(book => csv.decode<audit.BookRow>(book, ','))
-    var rng = random.new(seed), flags = List<Flag>()
-    for _ in 0..flag_count {
-      row = rows[rng.below(rows.size)]
-      kind = ["", "rollover", "swap", "stuck"][rng.below(4)]
-      flags.push(Flag { meter: row.meter, visit: row.visit, kind })
-    }
-
-    write_findings(flags)
-    check_score("found.csv", flags)
-
-    var jumbled = flags + flags.first_items(flags.size / 2)
-    rng.shuffle(edit jumbled)
-    write_findings(jumbled)
-    check_score("found.csv", flags)
-  })
-}
-
-test "a run's own key is a perfect score" (seed: u64, town: Town) with scenarios {
-  with_tool(() => {
-    run_ok("out --seed {seed} --meters 11 --routes 3 {town.options}")
-    expect run_command("--score out/answer-key.csv --list --min-caught 100 out")
-      == CommandResult { stdout: "route,meter,visit,kind,verdict\n" }
-  })
-}
-
-// What can happen to a row of the key, and still leave a row that fits the books.
-type Damage = lost | cut_to_one_visit | renamed(Kind)
-type Damages = List<(u16, Damage)> where it.size <= 4
-
-fn damaged(key: Str, damages: Damages) -> Text {
-  var rows = key.lines()[1..].map(row => row.split(',').map(cell => "{cell}"))
-  for (choice, damage) in damages {
-    if rows.is_empty() { break }
-
-    at = choice % rows.size
-    rows[at][3] = rows[at][2]
-    match damage {
-      :lost => _ = rows.remove(at)
-      :cut_to_one_visit => {}
-      :renamed(kind) => rows[at][4] = kind.name
-    }
-  }
-
-  "{key.lines()[0]}\n{rows.map(row => "{row.join(",")}\n").join("")}"
-}
-
-test "a damaged key is scored only if it accounts for each repeat and drop" (
-  seed: u64,
-  town: Town,
-  damages: Damages,
-) with scenarios {
-  with_tool(() => {
-    run_ok("out --seed {seed} --meters 5 --routes 3 {town.options}")
-    key = damaged(saved("out/answer-key.csv"), damages)
-    write_file("out/answer-key.csv", key)
-    write_findings([])
-
-    (route, line) = examiner.first_unaccounted(books_in("out", 3), key) else {
-      check_score("found.csv", [])
-      return
-    }
-
-    expect run_command("--score found.csv out") == CommandResult {
-      exit_code: 1,
-      stderr: "meterbooks: \"out/route-0{route}.csv\": line {line}: the key doesn't account for this reading\n",
-    }
-  })
-}
-
-test "the key of a like-sized town is refused" with scenarios {
-  other = each("--seed 2", "--year 2026", "--start summer", "--usage 121", "--digits 7")
-  with_tool(() => {
-    town = "--meters 11 --routes 3 --rollover-rate 1 --swap-rate 0 --stuck-rate 0"
-    run_ok("out {town}")
-    run_ok("other {town} {other}")
-    write_file("out/answer-key.csv", saved("other/answer-key.csv"))
-    outcome = run_command("--score out/answer-key.csv out")
-    expect outcome.exit_code == 1 and outcome.stdout == ""
-    expect outcome.stderr.contains("isn't the books'")
-  })
-}
-
-test "a town with no faults passes any --min-caught, and its book will do as findings"
-    with scenarios {
-  with_tool(() => {
-    run_ok("out --meters 3 --routes 3 --seasons 1 {no_faults}")
-    run_ok("--score out/route-02.csv --min-caught 100 out")
-    check_score("out/route-02.csv", List.filled_by(4, visit => Flag { meter: 2, visit, kind: "" }))
-  })
-}
-
-test "scoring never mixes two runs, even with the folder's own key as findings" with scenarios {
-  set_time_limit(120s)
-  scoring = "--score {each("out/answer-key.csv", "out/route-01.csv")} out"
-  is_scoring_first = each(true, false)
-  replacing = "out {new_town} --replace"
-  with_tool(() => {
-    run_ok("out {old_town}")
-    if is_scoring_first {
-      check_concurrent(scoring, replacing)
-    } else {
-      check_concurrent(replacing, scoring)
-    }
-  })
-}
-
-test "whatever fails, scoring changes nothing, and is right if it succeeds" with scenarios {
-  with_tool(() => {
-    run_ok("out {old_town}")
-    before = scenarios.main_host().edit_disk(disk => disk.files)
-    expected = run_command("--score out/route-01.csv out")
-    simulate(() => {
-      outcome = run_command("--score out/route-01.csv out")
-      expect outcome.exit_code != 0 or outcome.stdout == expected.stdout
-    })
-
-    expect scenarios.main_host().edit_disk(disk => disk.files) == before
   })
 }

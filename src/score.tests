@@ -1,6 +1,14 @@
-// These tests run the real main on a simulated machine.
-import server/scenarios { CommandResult, run_command, write_file }
-import ./harness { check_refused, with_tool }
+// Tests --score, first on a small sample whose scores are written out, and then on towns that the
+// program makes.
+import csv
+import random
+import faults/history { Kind }
+import server/scenarios { CommandResult, check_concurrent, run_command, write_file }
+import ./audit
+import ./examiner { Flag }
+import ./harness {
+  Town, books_in, check_refused, new_town, no_faults, old_town, run_ok, saved, with_tool,
+}
 import ./sample
 
 fn with_sample(findings_text: Str, scene: fn()) {
@@ -309,4 +317,143 @@ test "a limit that's out of range is refused" with scenarios {
       check_refused("--score findings.csv {option} town", 2, option.cut(' ').0)
     },
   )
+}
+
+fn check_score(findings: Str, flags: [Flag]) {
+  (counts, list) = examiner.examine(books_in("out", 3), saved("out/answer-key.csv"), flags)
+  expect run_command("--score {findings} out") == CommandResult { stdout: counts }
+  expect run_command("--score {findings} --list out") == CommandResult { stdout: list }
+}
+
+fn write_findings(flags: [Flag]) {
+  rows = flags.map(flag => "{flag.kind},{flag.meter},{flag.visit}\n")
+  write_file("found.csv", "kind,meter,visit\n{rows.join("")}")
+}
+
+test "a score is the examiner's, however the findings are ordered or repeated" (
+  seed: u64,
+  town: Town,
+  flag_count: u8,
+) with scenarios {
+  with_tool(() => {
+    run_ok("out --seed {seed} --meters 11 --routes 3 {town.options}")
+    rows = books_in("out", 3).flat_map(book => csv.decode<audit.BookRow>(book, ','))
+    var rng = random.new(seed), flags = List<Flag>()
+    for _ in 0..flag_count {
+      row = rows[rng.below(rows.size)]
+      kind = ["", "rollover", "swap", "stuck"][rng.below(4)]
+      flags.push(Flag { meter: row.meter, visit: row.visit, kind })
+    }
+
+    write_findings(flags)
+    check_score("found.csv", flags)
+
+    var jumbled = flags + flags.first_items(flags.size / 2)
+    rng.shuffle(edit jumbled)
+    write_findings(jumbled)
+    check_score("found.csv", flags)
+  })
+}
+
+test "a run's own key is a perfect score" (seed: u64, town: Town) with scenarios {
+  with_tool(() => {
+    run_ok("out --seed {seed} --meters 11 --routes 3 {town.options}")
+    expect run_command("--score out/answer-key.csv --list --min-caught 100 out")
+      == CommandResult { stdout: "route,meter,visit,kind,verdict\n" }
+  })
+}
+
+// What can happen to a row of the key, and still leave a row that fits the books.
+type Damage = lost | cut_to_one_visit | renamed(Kind)
+type Damages = List<(u16, Damage)> where it.size <= 4
+
+fn damaged(key: Str, damages: Damages) -> Text {
+  var rows = key.lines()[1..].map(row => row.split(',').map(cell => "{cell}"))
+  for (choice, damage) in damages {
+    if rows.is_empty() { break }
+
+    at = choice % rows.size
+    rows[at][3] = rows[at][2]
+    match damage {
+      :lost => _ = rows.remove(at)
+      :cut_to_one_visit => {}
+      :renamed(kind) => rows[at][4] = kind.name
+    }
+  }
+
+  "{key.lines()[0]}\n{rows.map(row => "{row.join(",")}\n").join("")}"
+}
+
+test "a damaged key is scored only if it accounts for each repeat and drop" (
+  seed: u64,
+  town: Town,
+  damages: Damages,
+) with scenarios {
+  with_tool(() => {
+    run_ok("out --seed {seed} --meters 5 --routes 3 {town.options}")
+    key = damaged(saved("out/answer-key.csv"), damages)
+    write_file("out/answer-key.csv", key)
+    write_findings([])
+
+    (route, line) = examiner.first_unaccounted(books_in("out", 3), key) else {
+      check_score("found.csv", [])
+      return
+    }
+
+    expect run_command("--score found.csv out") == CommandResult {
+      exit_code: 1,
+      stderr: "meterbooks: \"out/route-0{route}.csv\": line {line}: the key doesn't account for this reading\n",
+    }
+  })
+}
+
+test "the key of a like-sized town is refused" with scenarios {
+  other = each("--seed 2", "--year 2026", "--start summer", "--usage 121", "--digits 7")
+  with_tool(() => {
+    town = "--meters 11 --routes 3 --rollover-rate 1 --swap-rate 0 --stuck-rate 0"
+    run_ok("out {town}")
+    run_ok("other {town} {other}")
+    write_file("out/answer-key.csv", saved("other/answer-key.csv"))
+    outcome = run_command("--score out/answer-key.csv out")
+    expect outcome.exit_code == 1 and outcome.stdout == ""
+    expect outcome.stderr.contains("isn't the books'")
+  })
+}
+
+test "a town with no faults passes any --min-caught, and its book will do as findings"
+    with scenarios {
+  with_tool(() => {
+    run_ok("out --meters 3 --routes 3 --seasons 1 {no_faults}")
+    run_ok("--score out/route-02.csv --min-caught 100 out")
+    check_score("out/route-02.csv", List.filled_by(4, visit => Flag { meter: 2, visit, kind: "" }))
+  })
+}
+
+test "scoring never mixes two runs, even with the folder's own key as findings" with scenarios {
+  set_time_limit(120s)
+  scoring = "--score {each("out/answer-key.csv", "out/route-01.csv")} out"
+  is_scoring_first = each(true, false)
+  replacing = "out {new_town} --replace"
+  with_tool(() => {
+    run_ok("out {old_town}")
+    if is_scoring_first {
+      check_concurrent(scoring, replacing)
+    } else {
+      check_concurrent(replacing, scoring)
+    }
+  })
+}
+
+test "whatever fails, scoring changes nothing, and is right if it succeeds" with scenarios {
+  with_tool(() => {
+    run_ok("out {old_town}")
+    before = scenarios.main_host().edit_disk(disk => disk.files)
+    expected = run_command("--score out/route-01.csv out")
+    simulate(() => {
+      outcome = run_command("--score out/route-01.csv out")
+      expect outcome.exit_code != 0 or outcome.stdout == expected.stdout
+    })
+
+    expect scenarios.main_host().edit_disk(disk => disk.files) == before
+  })
 }
