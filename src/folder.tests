@@ -84,13 +84,35 @@ table Intruder.path(self) -> Text {
   :in_folder(number) => "route-{number.zero_pad(3)}.csv/notes"
 }
 
-// Whether it's the same as the run's file of its kind in out/, apart from edits below its first
-// line.
+// The first line of the run's file of its kind in out/.
+fn Intruder.genuine_line(self) -> Text {
+  name = if self is :as_key | :as_map { @path() } else { "route-01.csv" }
+  saved("out/{name}").lines()[0]
+}
+
+// Whether it's the same as that file, apart from edits below its first line.
 fn Intruder.is_edited_output(self, contents: [u8]) -> Bool {
   if self is :in_folder(_) { return false }
-  genuine = saved(if self is :as_book(_) { "out/route-01.csv" } else { "out/{@path()}" })
   lines = contents.utf8_lossy().trim_prefix("\u{feff}").lines()
-  lines.first() == genuine.lines()[0] and (self is :as_key or lines.size > 1)
+  lines.first() == @genuine_line() and (self is :as_key or lines.size > 1)
+}
+
+// Puts the intruder among the old town's files in out/, and then makes the new town there.
+fn check_intruder(intruder: Intruder, contents: [u8], replace: Bool) {
+  is_output = intruder.is_edited_output(contents)
+  write_file("out/{intruder.path()}", contents)
+  before = files_in("out")
+
+  outcome = run_command("out {new_town}{if replace { " --replace" } else { "" }}")
+  if is_output and replace {
+    run_ok("fresh {new_town}")
+    expect outcome.exit_code == 0 and files_in("out") == files_in("fresh")
+    return
+  }
+
+  expect read_file_bytes("out/{intruder.path()}") == contents and files_in("out") == before
+  advice = if is_output { "pass --replace" } else { "isn't from an earlier run" }
+  expect outcome.exit_code == 1 and outcome.stderr.contains(advice)
 }
 
 test "no run removes or changes a file that didn't come from a run" (
@@ -98,23 +120,24 @@ test "no run removes or changes a file that didn't come from a run" (
   contents: List<u8>,
   replace: Bool,
 ) with scenarios {
-  flag = if replace { " --replace" } else { "" }
   with_tool(() => {
     run_ok("out {old_town}")
-    is_output = intruder.is_edited_output(contents)
-    write_file("out/{intruder.path()}", contents)
-    before = files_in("out")
+    check_intruder(intruder, contents, replace)
+  })
+}
 
-    outcome = run_command("out {new_town}{flag}")
-    if is_output and replace {
-      run_ok("fresh {new_town}")
-      expect outcome.exit_code == 0 and files_in("out") == files_in("fresh")
-      return
-    }
-
-    expect read_file_bytes("out/{intruder.path()}") == contents and files_in("out") == before
-    advice = if is_output { "pass --replace" } else { "isn't from an earlier run" }
-    expect outcome.exit_code == 1 and outcome.stderr.contains(advice)
+// Drawn bytes never begin as a run's file does, so these are given its first line.
+test "a file that's edited below its first line is still a run's" (
+  intruder: Intruder,
+  has_byte_order_mark: Bool,
+  rest: List<u8>,
+) with scenarios {
+  ending = each("\n", "\r\n", "")
+  replace = each(true, false)
+  mark = if has_byte_order_mark { "\u{feff}" } else { "" }
+  with_tool(() => {
+    run_ok("out {old_town}")
+    check_intruder(intruder, concat([mark, intruder.genuine_line(), ending, rest]), replace)
   })
 }
 
