@@ -97,14 +97,3 @@ fn is_adjacent_swap(a: Str, b: Str) -> Bool {
 pub fn number(reading: Str) -> Int {
   reading.parse_digits(10) else panic("a reading is all digits")
 }
-
-// Compares a key with the book of a town that's the same, except that it has no faults.
-pub fn check_consumption(sound_book: Str, key: Str) {
-  rows = csv.decode<BookRow>(sound_book, ',')
-  entries = csv.decode<KeyRow>(key, ',')
-  expect entries.size > 0
-  for entry in entries {
-    readings = rows.filter(row => row.meter == entry.meter).map(row => number(row.reading))
-    expect readings[entry.last_visit] - readings[entry.visit - 1] == entry.true_consumption
-  }
-}

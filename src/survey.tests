@@ -14,7 +14,7 @@ pub data House {
   east: Int,
   north: Int,
   dates: List<Text>,
-  months: List<Int>,  // what the register counted from each visit to the next
+  counted: List<Int>,  // what the register counted from each visit to the next
 }
 
 // The books are in the order of their routes. The key corrects their swapped readings.
@@ -36,7 +36,7 @@ pub fn houses(books: [Text], key: Str) -> List<House> {
         east: first.east_m,
         north: first.north_m,
         dates: rows.map(row => row.date),
-        months: List.filled_by(rows.size - 1, n => (shown[n + 1] - shown[n]).floor_mod(size)),
+        counted: List.filled_by(rows.size - 1, n => (shown[n + 1] - shown[n]).floor_mod(size)),
       })
     }
   }
@@ -54,36 +54,36 @@ pub fn count_widths(book: Str) -> Map<Int, Int> {
   counts
 }
 
-// Expects the same houses as in a town with no faults, and the same usage in every month. A stuck
-// register counts nothing, so for its months the key has to have what was used.
+// Expects the same houses as in a town with no faults, and the same usage up to every visit. A
+// stuck register counts nothing, so for its visits the key has to have what was used.
 pub fn check_same_town(sound: [House], other: [House], other_key: Str) {
   entries = csv.decode<KeyRow>(other_key, ',')
   expect other.size == sound.size
   for at, house in sound {
-    var counted = copy house.months
+    var counted = copy house.counted
     for entry in entries.filter(entry => entry.meter == house.meter) {
-      expect entry.true_consumption == house.months[entry.visit - 1..entry.last_visit].sum()
+      expect entry.true_consumption == house.counted[entry.visit - 1..entry.last_visit].sum()
       if entry.kind == "stuck" {
         for visit in entry.visit..=entry.last_visit { counted[visit - 1] = 0 }
       }
     }
 
-    expect other[at] == House { ..house, months: counted }
+    expect other[at] == House { ..house, counted }
   }
 }
 
-// The house as a reader would find it who only came every `interval` months.
+// A house that was read monthly, as a reader would find it who only came every `interval` months.
 pub fn House.read_every(self, interval: Int) -> House {
-  var dates: List<Text> = [@dates[0]], months = List<Int>(), used = 0
-  for at, amount in @months {
+  var dates: List<Text> = [@dates[0]], counted = List<Int>(), used = 0
+  for at, amount in @counted {
     used += amount
     if (at + 1) % interval == 0 {
       dates.push(@dates[at + 1])
-      months.push(replace(edit used, 0))
+      counted.push(replace(edit used, 0))
     }
   }
 
-  House { ..self, dates, months }
+  House { ..self, dates, counted }
 }
 
 fn ratio(a: F64, b: F64) -> F64 { max(a, b) / min(a, b) }
@@ -94,7 +94,7 @@ fn metres_between(a: House, b: House) -> F64 {
 
 // Judges a year's books by the positions that they give, whichever routes the houses are on.
 pub fn check_smooth_in_space(town: [House]) {
-  yearly = town.map(house => F64(house.months.sum()))
+  yearly = town.map(house => F64(house.counted.sum()))
   var near = List<F64>(), far = List<F64>()
   for a in 0..town.size {
     for b in 0..a {
@@ -110,8 +110,8 @@ pub fn check_smooth_in_space(town: [House]) {
       // They also rise and fall together. Two routes' months can start weeks apart, so only those
       // of one route can be compared.
       if town[a].dates != town[b].dates { continue }
-      for at, amount in town[a].months {
-        expect ratio(F64(amount) / yearly[a], F64(town[b].months[at]) / yearly[b]) < 1.25
+      for at, amount in town[a].counted {
+        expect ratio(F64(amount) / yearly[a], F64(town[b].counted[at]) / yearly[b]) < 1.25
       }
     }
   }
@@ -126,8 +126,8 @@ pub fn check_smooth_in_time(town: [House]) {
   var steps = List<F64>(), summer = 0.0, winter = 0.0
   for house in town {
     dates = house.dates.map(text => time.Date.parse(text) else panic("that's a date"))
-    daily = List.filled_by(house.months.size, at => {
-      F64(house.months[at]) / F64(time.days_between(dates[at], dates[at + 1]))
+    daily = List.filled_by(house.counted.size, at => {
+      F64(house.counted[at]) / F64(time.days_between(dates[at], dates[at + 1]))
     })
 
     for at, amount in daily {

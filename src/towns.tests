@@ -58,7 +58,7 @@ test "a typical house uses about --usage in a month" with scenarios {
       run_ok(
         "{seed} --seed {seed} --meters 50 --routes 1 --seasons 4 --digits 14 --usage {typical} {no_faults}"
       )
-      yearly += houses_in("{seed}", 1).map(house => house.months.sum())
+      yearly += houses_in("{seed}", 1).map(house => house.counted.sum())
     }
 
     expect 0.85 < F64(yearly.sorted()[300]) / F64(12 * typical) < 1.15
@@ -70,8 +70,8 @@ test "every month is in proportion to --usage" (seed: u64, typical: Typical) wit
     town = "--seed {seed} --meters 4 --routes 1 --seasons 4 --digits 14 {no_faults}"
     run_ok("most {town} --usage 1000000000000")
     run_ok("less {town} --usage {typical}")
-    most = houses_in("most", 1).flat_map(house => house.months)
-    less = houses_in("less", 1).flat_map(house => house.months)
+    most = houses_in("most", 1).flat_map(house => house.counted)
+    less = houses_in("less", 1).flat_map(house => house.counted)
     expect most.size == 48 and less.size == 48
 
     // Both runs round to whole units.
@@ -140,8 +140,10 @@ test "the key has the consumption that the same town shows without faults" with 
     town = "--meters 40 --routes 1 --digits 5"
     run_ok("sound {town} {no_faults}")
     run_ok("faulty {town} --rollover-rate 1 --swap-rate 0.1 --stuck-rate 1")
-    expect saved("sound/answer-key.csv").lines().size == 1
-    audit.check_consumption(saved("sound/route-01.csv"), saved("faulty/answer-key.csv"))
+    key = saved("faulty/answer-key.csv")
+    expect saved("sound/answer-key.csv").lines().size == 1 and key.lines().size > 1
+    audit.check_files(books_in("faulty", 1), key)
+    survey.check_same_town(houses_in("sound", 1), houses_in("faulty", 1), key)
   })
 }
 
