@@ -2,7 +2,9 @@
 import server/scenarios {
   CommandResult, check_concurrent, read_file, read_file_bytes, run_command, write_file,
 }
-import ./harness { files_in, new_town, no_faults, old_town, run_ok, saved, with_tool }
+import ./harness {
+  check_refused, files_in, new_town, no_faults, old_town, run_ok, saved, with_tool, write_sample,
+}
 
 test "a folder that can't be made is reported" with scenarios {
   with_tool(() => {
@@ -43,6 +45,35 @@ test "an earlier run is only replaced on request, and then wholly" with scenario
     run_ok("out {new_town} --replace")
     write_file("fresh/route-plan.csv", "mine")
     expect files_in("out") == files_in("fresh")
+  })
+}
+
+test "a town with no map is refused or replaced like any other" with scenarios {
+  replacing = "--replace --meters 3 --routes 1 --seasons 1 --digits 6 "
+    + "--rollover-rate 0 --swap-rate 0 --stuck-rate 1 town"
+  with_tool(() => {
+    write_sample()
+    earlier = files_in("town")
+    check_refused("town", 1, "--replace")
+    expect files_in("town") == earlier
+
+    write_file("town/route-2024.csv", "last year's real readings\n")
+    with_intruder = files_in("town")
+    check_refused(replacing, 1, "route-2024.csv")
+    expect files_in("town") == with_intruder
+
+    scenarios.remove_file("town/route-2024.csv")
+    expect run_command(replacing) == CommandResult {
+      stdout: "3 meters on 1 route, each read 4 times: 0 rollovers, 0 swaps, 3 stuck meters\n",
+    }
+
+    expect files_in("town").keys().sorted() == ["answer-key.csv", "map.svg", "route-01.csv"]
+    expect run_command("--score town/answer-key.csv town").stdout.lines() == [
+      "rollover: caught 0, misnamed 0, late 0, missed 0, of 0",
+      "swap: caught 0, misnamed 0, late 0, missed 0, of 0",
+      "stuck: caught 3, misnamed 0, late 0, missed 0, of 3",
+      "false alarms: 0 of 3",
+    ]
   })
 }
 

@@ -1,6 +1,7 @@
 // What the tests share that run the real main on a simulated machine.
-import server/scenarios { read_file, run_command }
+import server/scenarios { read_file, run_command, write_file }
 import ./main
+import ./sample
 
 pub const no_faults = "--rollover-rate 0 --swap-rate 0 --stuck-rate 0"
 
@@ -35,6 +36,13 @@ pub fn check_refused(arguments: Str, exit_code: Int, message: Str) {
   outcome = run_command(arguments)
   expect outcome.stdout == "" and outcome.exit_code == exit_code
   expect outcome.stderr.contains(message)
+}
+
+// Puts the sample's books and key in town/, with no map.
+pub fn write_sample() {
+  write_file("town/route-01.csv", sample.first_book)
+  write_file("town/route-02.csv", sample.second_book)
+  write_file("town/answer-key.csv", sample.key)
 }
 
 pub fn saved(path: Str) -> Text { read_file(path) else panic("{path} wasn't written") }

@@ -7,6 +7,7 @@ table Mistake   | options: Str                        | message: Str {
   no_routes     | "--routes 0"                        | "at least 1"
   no_seasons    | "--seasons 0"                       | "at least 1"
   empty_route   | "--meters 2 --routes 3"             | "each route needs a meter"
+  tiny_town     | "--meters 5"                        | "--routes is more than --meters"
   one_digit     | "--digits 1"                        | "from 2 to 18"
   too_wide      | "--digits 19"                       | "from 2 to 18"
   too_narrow    | "--digits 5 --digits 3 --usage 250" | "may not fit in 3 digits"
@@ -21,6 +22,7 @@ table Mistake   | options: Str                        | message: Str {
   uneven        | "--every 2 --seasons 3"             | "9 months aren't a multiple of --every 2"
   past_the_span | "--every 12 --seasons 1"            | "3 months aren't a multiple of --every 12"
   too_much_used | "--every 2 --digits 3 --usage 125"  | "lower --usage or --every"
+  might_not_fit | "--every 12 --usage 209"            | "may not fit in 4 digits"
 }
 
 test "a wrong option is refused before anything is written" with scenarios {

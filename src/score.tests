@@ -8,14 +8,13 @@ import ./audit
 import ./examiner { Flag }
 import ./harness {
   Town, books_in, check_refused, new_town, no_faults, old_town, run_ok, saved, with_tool,
+  write_sample,
 }
 import ./sample
 
 fn with_sample(findings_text: Str, scene: fn()) {
   with_tool(() => {
-    write_file("town/route-01.csv", sample.first_book)
-    write_file("town/route-02.csv", sample.second_book)
-    write_file("town/answer-key.csv", sample.key)
+    write_sample()
     write_file("findings.csv", findings_text)
     scene()
   })
@@ -69,6 +68,32 @@ test "it prints each kind's verdicts, and the false alarms" with scenarios {
   ] {
     with_sample(given, () => { expect scored() == CommandResult { stdout } })
   }
+}
+
+test "a book will do as findings, and flags every one of its rows" with scenarios {
+  with_sample("", () => {
+    outcome = run_command("--score town/route-01.csv town")
+    expect outcome.exit_code == 0
+      and outcome.stdout.lines() == [
+        "rollover: caught 2, misnamed 0, late 0, missed 0, of 2",
+        "swap: caught 1, misnamed 0, late 0, missed 3, of 4",
+        "stuck: caught 0, misnamed 0, late 0, missed 2, of 2",
+        "false alarms: 16 of 27",
+      ]
+  })
+}
+
+test "a wrong book is reported before a wrong key, and that before wrong findings" with scenarios {
+  with_sample("meter,visit\n9,9\n", () => {
+    write_file("town/answer-key.csv", sample.key.replace("5,5,rollover", "5,5,wrap"))
+    write_file(
+      "town/route-02.csv",
+      sample.second_book.replace("4,-46,-52,5,3,2025-06-15,45315\n", ""),
+    )
+    check_refused("--score findings.csv town", 1, "route-02.csv\": line 15: expected visit 3")
+    write_file("town/route-02.csv", sample.second_book)
+    check_refused("--score findings.csv town", 1, "answer-key.csv\": line 2: kind isn't")
+  })
 }
 
 test "findings that can't be used are refused" with scenarios {
