@@ -1,6 +1,5 @@
 // The command that marks a validator's findings against a run's books and key.
 import io
-import readers/books
 import readers/findings
 import readers/finished { Finished, Unfinished }
 import readers/rows { Malformed }
@@ -41,7 +40,7 @@ pub fn run(folder: Path, findings_file: Path, as_list: Bool, demands: Limits) ->
 // The folder stays locked while the findings are read, since they may be its own key or a book.
 fn read_marked(folder: Path, findings_file: Path) -> Sheets {
   finished = Finished.open(folder)
-  var sheets = books.read(finished)
+  var sheets = finished.read_sheets()
   findings.read_onto(edit sheets, finished.reader_at(findings_file))
   _ = take finished
   sheets

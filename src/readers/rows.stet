@@ -4,6 +4,7 @@ pub module
 import csv
 import io
 import system
+import time
 import scoring/sheet { Mismatch }
 
 // A file that can't be used, and why. The line is the one on which the row at fault starts.
@@ -51,6 +52,20 @@ internal fn each_row(take input: io.Reader, handle: fn([Text]) fails BadRow | Mi
   }
 }
 
+// Skips the header, which was checked on opening the folder. Returns whether there were any rows.
+internal fn each_body_row(
+  take input: io.Reader,
+  handle: fn([Text]) fails BadRow | Mismatch,
+) -> Bool {
+  var count = 0
+  each_row(input, row => {
+    if count > 0 { handle(row) }
+    count += 1
+  })
+
+  count > 1
+}
+
 fn has_row(step: csv.LineResult) -> Bool {
   match step {
     :row => true
@@ -62,4 +77,8 @@ fn has_row(step: csv.LineResult) -> Bool {
 internal fn whole_number(cell: Str, column: Str) -> Int {
   cell.parse_digits(10)
     else fail BadRow { reason: "{column} isn't a whole number, or is too large" }
+}
+
+internal fn read_date(cell: Str) -> time.Date {
+  time.Date.read(cell) else fail BadRow { reason: "date isn't a date" }
 }

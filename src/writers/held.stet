@@ -9,7 +9,8 @@ import io
 
 pub type Held { path: Path, internal readonly folder: io.Folder, lock: io.Lock }
 
-// The path that the user gave no longer leads to the folder.
+// The folder isn't as the command found it. Either the path that the user gave no longer leads to
+// it, or a book that scoring had to read twice was edited in between.
 pub data Changed {}
 
 Changed is Shown {

@@ -1,7 +1,7 @@
 import system { FakeDisk }
-import scoring/sheet { Entry }
-import writers/origin { Foreign }
+import scoring/sheet { Entry, Sheet }
 import writers/tables
+import ./rows { Malformed }
 
 with Fs, Disk, FileInfo, FileControl = small_run()
 
@@ -23,7 +23,7 @@ fn small_run() -> FakeDisk {
 
 fn put(name: Str, text: Str) { Fs.files["town/{name}"] = copy text.bytes }
 
-fn read_town() -> Sheets { read(Finished.open("town")) }
+fn read_town() -> Sheets { Finished.open("town").read_sheets() }
 
 fn refusal() -> Text {
   _ = read_town() catch Malformed(malformed) { return "{malformed}" }
@@ -96,6 +96,7 @@ test "a row of the key that's malformed, or isn't in the books, is refused" {
     ),
     ("11,7,2,2,swap,2025-05-01,0150,0105,55", "the books have this meter on route 12"),
     ("12,8,2,2,swap,2025-05-01,0150,0105,55", "the books have no such meter"),
+    ("x,8,x,x,swap,2025-05-01,0150,0105,55", "the books have no such meter"),
     ("12,7,2,4,stuck,2025-05-01,0150,0150,55", "the books have no such visit"),
     ("12,7,2,1,stuck,2025-05-01,0150,0150,55", "last_visit doesn't fit this visit and kind"),
     ("12,7,1,1,rollover,2025-04-01,0050,0050,100", "a visit has two faults"),
@@ -156,4 +157,11 @@ test "a malformed book or key is reported before a reading that isn't accounted 
   expect refusal() == "\"town/answer-key.csv\": line 3: the books have no such meter"
   put("route-013.csv", book)
   expect refusal() == "\"town/route-013.csv\": line 2: meter 7 is in the books twice"
+}
+
+test "if the books no longer have the reading that isn't accounted for, the folder has changed" {
+  var own = Sheet.new(12)
+  own.add_visit(:opening)
+  own.add_visit(:repeat)
+  expect Finished.open("town").check_accounted_for(Map.of_pairs([(8, own)])) fails Changed {}
 }
