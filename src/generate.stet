@@ -93,17 +93,19 @@ fn Simulation.meter(self, route: Route, stop: Size) -> Meter {
   }
 }
 
-// Other register widths, fault rates and intervals give the same streets and usage model. By the
-// claims of `Simulation.meter`, a meter's place and true usage come from those, its route and the
-// calendar.
-pub proof fn town_ignores_widths_and_rates(a: Plan, b: Plan) {
+// Two plans with the same seed and typical usage have the same streets and usage model, whatever
+// their widths, rates and intervals. By the claims of `Simulation.meter`, a meter's place and true
+// usage come from those two, its route and the calendar.
+pub proof fn streets_and_model_depend_only_on_seed_and_usage(a: Plan, b: Plan) {
   require has_room(a), has_room(b), a.seed == b.seed, a.typical == b.typical
   claim identical(Simulation.new(a).streets, Simulation.new(b).streets)
   claim identical(Simulation.new(a).usage, Simulation.new(b).usage)
 }
 
-// The map is drawn from the streets, the routes and each meter's yearly usage.
-pub fn town_ignores_interval(
+// Another interval gives the same streets and routes, and the same position and yearly usage for
+// the meter at any stop. The map is drawn from just those. Nothing calls this, which is here for
+// its claim.
+pub fn lemma_layout_and_yearly_usage_ignore_interval(
   plan: Plan,
   interval: Interval,
   at: Size,

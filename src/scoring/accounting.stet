@@ -3,7 +3,7 @@ part of sheet
 
 // Whether the faults account for every repeat and drop in the readings.
 pub fn Sheet.is_accounted_for(self) -> Bool {
-  claim result == every at in 0..@visits.size { not @lacks_fault(at) }
+  claim result == every at in 0..@visits.size { not @is_unaccounted_spec(at) }
 
   for at in 0..@visits.size {
     if @is_unaccounted(at) { return false }
@@ -13,7 +13,7 @@ pub fn Sheet.is_accounted_for(self) -> Bool {
 }
 
 pub fn Sheet.is_unaccounted(self, at: Int) -> Bool {
-  claim result == (0 <= at < @visits.size and @lacks_fault(at))
+  claim result == (0 <= at < @visits.size and @is_unaccounted_spec(at))
 
   visit = @visits.get(at) else return false
   match visit.step {
@@ -23,7 +23,9 @@ pub fn Sheet.is_unaccounted(self, at: Int) -> Bool {
   }
 }
 
-spec fn Sheet.lacks_fault(self, at: Int) -> Bool {
+// What `is_unaccounted` has to return. It goes by the list of faults, and not by the visits' own
+// record of them, so that one slip can't change both.
+spec fn Sheet.is_unaccounted_spec(self, at: Int) -> Bool {
   is_stuck = any fault in @faults { fault.kind == :stuck and fault.first <= at <= fault.last }
   is_rollover = any fault in @faults { fault.kind == :rollover and fault.first == at }
   follows_swap = any fault in @faults { fault.kind == :swap and fault.first == at - 1 }

@@ -16,16 +16,16 @@ pub fn Sheet.entries(self) -> List<Entry> {
   // There's one verdict for each fault, and one false alarm for each visit that is one.
   claim every kind: Kind, verdict: Verdict {
     result.count(entry => entry.outcome == :fault(kind, verdict))
-      == @faults.count(fault => fault.kind == kind and @deserved(fault) == verdict)
+      == @faults.count(fault => fault.kind == kind and @verdict_spec(fault) == verdict)
   }
 
   claim every fault in @faults {
-    result.has(Entry { visit: fault.first, outcome: :fault(fault.kind, @deserved(fault)) })
+    result.has(Entry { visit: fault.first, outcome: :fault(fault.kind, @verdict_spec(fault)) })
   }
 
   claim every at: Int {
     result.count(entry => entry.visit == at and entry.outcome == :false_alarm)
-      == if @is_wrongly_flagged(at) { 1 } else { 0 }
+      == if @is_false_alarm_spec(at) { 1 } else { 0 }
   }
 
   var entries =
@@ -33,7 +33,7 @@ pub fn Sheet.entries(self) -> List<Entry> {
   for visit in 0..@visits.size {
     invariant every at: Int {
       entries.count(entry => entry.visit == at and entry.outcome == :false_alarm)
-        == if at < visit and @is_wrongly_flagged(at) { 1 } else { 0 }
+        == if at < visit and @is_false_alarm_spec(at) { 1 } else { 0 }
     }
 
     if @is_false_alarm(visit) { entries.push(Entry { visit, outcome: :false_alarm }) }
@@ -59,7 +59,7 @@ pub fn Sheet.mistakes(self) -> List<Entry> {
 
 fn Sheet.verdict(self, fault: Fault) -> Verdict {
   proved require @faults.has(fault)
-  claim result == @deserved(fault)
+  claim result == @verdict_spec(fault)
 
   own = @visits[fault.first..fault.last + 1]
   if own.any(visit => visit.marks.names_other_than(fault.kind)) { return :misnamed }
@@ -74,7 +74,7 @@ fn Sheet.verdict(self, fault: Fault) -> Verdict {
 
 fn Sheet.is_false_alarm(self, at: Size) -> Bool {
   proved require at < @visits.size
-  claim result == @is_wrongly_flagged(at)
+  claim result == @is_false_alarm_spec(at)
 
   visit = @visits[at]
   if visit.fault is not none { return false }

@@ -19,7 +19,8 @@ spec fn Sheet.misnames(self, at: Int, kind: Kind) -> Bool {
     or (kind != :stuck and @has_finding(at, :stuck))
 }
 
-spec fn Sheet.deserved(self, fault: Fault) -> Verdict {
+// What `verdict` has to return.
+spec fn Sheet.verdict_spec(self, fault: Fault) -> Verdict {
   if any at in fault.first..=fault.last { @misnames(at, fault.kind) } { return :misnamed }
   if any at in fault.first..=fault.last { @has_any_finding(at) } { return :caught }
   next = fault.first + 1
@@ -27,7 +28,8 @@ spec fn Sheet.deserved(self, fault: Fault) -> Verdict {
   if is_late { :late } else { :missed }
 }
 
-spec fn Sheet.is_wrongly_flagged(self, at: Int) -> Bool {
+// What `is_false_alarm` has to return.
+spec fn Sheet.is_false_alarm_spec(self, at: Int) -> Bool {
   is_sound = every fault in @faults { not (fault.first <= at <= fault.last) }
   follows_swap = any fault in @faults { fault.kind == :swap and fault.first == at - 1 }
   is_sound
@@ -38,28 +40,6 @@ spec fn Sheet.is_wrongly_flagged(self, at: Int) -> Bool {
     }
 }
 
-// Any reordering of a meter's findings is a series of such exchanges.
-pub fn order_is_ignored(own: Sheet, a: Finding, b: Finding) -> Bool fails Mismatch {
-  claim if succeeds { result }
-
-  var one = copy own, other = copy own
-  one.add_finding(a.visit, a.kind)
-  one.add_finding(b.visit, b.kind)
-  other.add_finding(b.visit, b.kind)
-  other.add_finding(a.visit, a.kind)
-  one == other
-}
-
-pub fn repeat_is_ignored(own: Sheet, finding: Finding) -> Bool fails Mismatch {
-  claim if succeeds { result }
-
-  var once = copy own
-  once.add_finding(finding.visit, finding.kind)
-  var twice = copy once
-  twice.add_finding(finding.visit, finding.kind)
-  once == twice
-}
-
 // Each row of a key is a finding of its fault's kind, on its first visit.
 pub proof fn own_key_is_perfect(own: Sheet) {
   require every at: Int, kind: Kind? {
@@ -67,6 +47,34 @@ pub proof fn own_key_is_perfect(own: Sheet) {
       == any fault in own.faults { fault.first == at and fault.kind == kind }
   }
 
-  claim every fault in own.faults { own.deserved(fault) == :caught }
-  claim every at: Int { not own.is_wrongly_flagged(at) }
+  claim every fault in own.faults { own.verdict_spec(fault) == :caught }
+  claim every at: Int { not own.is_false_alarm_spec(at) }
+}
+
+// A claim can't make a call that edits a sheet, so the next two lemmas are written as functions.
+// Nothing calls them.
+
+// Two findings give the same sheet in either order. Any reordering of a meter's findings is a
+// series of such exchanges.
+pub fn lemma_order_is_ignored(own: Sheet, a: Finding, b: Finding) -> ProofOnly<Bool>
+    fails Mismatch {
+  claim if succeeds { result }
+
+  var one = copy own, other = copy own
+  one.add_finding(a.visit, a.kind)
+  one.add_finding(b.visit, b.kind)
+  other.add_finding(b.visit, b.kind)
+  other.add_finding(a.visit, a.kind)
+  proof_only(one == other)
+}
+
+// A finding gives the same sheet whether it's added once or twice.
+pub fn lemma_repeat_is_ignored(own: Sheet, finding: Finding) -> ProofOnly<Bool> fails Mismatch {
+  claim if succeeds { result }
+
+  var once = copy own
+  once.add_finding(finding.visit, finding.kind)
+  var twice = copy once
+  twice.add_finding(finding.visit, finding.kind)
+  proof_only(once == twice)
 }
