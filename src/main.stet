@@ -15,16 +15,9 @@ import usage/model { Typical }
 import writers/held { Arrived, Changed }
 import writers/origin { Foreign }
 import writers/output { Occupied, Output }
+import ./defaults
 import ./generate { Plan }
 import ./score
-
-// A town's options are optional, so that one that comes with --score is noticed even if it has its
-// default value.
-const default_meters = 1200
-const default_routes = 6
-const default_widths: List<Digits> = [4, 5, 6]
-const default_usage = 120
-const default_interval = 1
 
 // Writes a made-up town's meter-reading books into FOLDER, with a map and an answer key.
 // With --score, it marks a validator's findings against the books and key in FOLDER instead.
@@ -48,7 +41,7 @@ data Options {
   min_caught: Percent?,  // with --score, exit with 3 if under P percent of any kind were caught
   max_false_alarms: AlarmCount?,  // with --score, exit with 3 if there are over N false alarms
 }
-  where score is not none or (routes else default_routes) <= (meters else default_meters),
+  where score is not none or (routes else defaults.routes) <= (meters else defaults.meters),
     "--routes is more than --meters, and each route needs a meter"
 
 Options is cli.Cli {
@@ -62,7 +55,9 @@ Options is cli.Cli {
   min_caught as "--min-caught P"
 }
 
-// Refuses a mix of the options that make a town and those that score one.
+// Refuses a mix of the options that make a town and those that score one. A town's options are
+// optional, with no default in `Options`, so that this notices one even if it has its default
+// value.
 fn Options.check_mode(self) {
   making: List<(Literal, Bool)> = [
     ("--seed", @seed is not none),
@@ -98,28 +93,32 @@ fn Options.check_mode(self) {
 fn Options.plan(self) -> Plan uses nothing {
   claim if succeeds { generate.has_room(result) }
 
-  // The last visit is at the very end of the span, so no month goes unread.
+  // The last visit is at the very end of the span, so no month goes unread. The two defaults are
+  // written out, so that this checks them too.
   claim if succeeds {
     result.interval == (@interval else 1)
       and result.visit_count() * result.interval == 3 * (@seasons else 8)
   }
 
   claim if succeeds {
-    result.typical == (@usage else default_usage)
+    result.typical == (@usage else defaults.usage)
       and (@digits.is_empty() or result.widths == @digits)
   }
 
-  typical = @usage else default_usage
-  widths = if @digits.is_empty() { default_widths } else { @digits }
-  interval = @interval else default_interval
+  typical = @usage else defaults.usage
+  widths = if @digits.is_empty() { defaults.digits } else { @digits }
+  interval = @interval else defaults.interval
   for digits in widths {
     if not generate.is_wide_enough(digits, typical, interval) {
       fail cli.invalid("meterbooks", too_narrow(digits, typical, interval))
     }
   }
 
-  span = Calendar.of(@start else :spring, @year else 2025, @seasons else 8)
-    else fail cli.invalid("meterbooks", "--year and --seasons go past the year 9999")
+  span = Calendar.of(
+    @start else defaults.start,
+    @year else defaults.year,
+    @seasons else defaults.seasons,
+  ) else fail cli.invalid("meterbooks", "--year and --seasons go past the year 9999")
   if span.month_count % interval != 0 {
     fail cli.invalid(
       "meterbooks",
@@ -128,17 +127,17 @@ fn Options.plan(self) -> Plan uses nothing {
   }
 
   Plan {
-    seed: @seed else 1,
-    meter_count: @meters else default_meters,
-    route_count: @routes else default_routes,
+    seed: @seed else defaults.seed,
+    meter_count: @meters else defaults.meters,
+    route_count: @routes else defaults.routes,
     widths,
     calendar: span,
     interval,
     typical,
     rates: Rates {
-      rollover: @rollover_rate else 0.05,
-      swap: @swap_rate else 0.005,
-      stuck: @stuck_rate else 0.03,
+      rollover: @rollover_rate else defaults.rollover_rate,
+      swap: @swap_rate else defaults.swap_rate,
+      stuck: @stuck_rate else defaults.stuck_rate,
     },
   }
 }

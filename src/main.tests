@@ -45,3 +45,47 @@ test "a wrong option leaves an earlier run alone, even with --replace" with scen
     }
   })
 }
+
+// Each option that has a default, with the values that stand for it.
+const default_values: List<(Text, List<Text>)> = [
+  ("--seed", ["{defaults.seed}"]),
+  ("--meters", ["{defaults.meters}"]),
+  ("--routes", ["{defaults.routes}"]),
+  ("--digits", defaults.digits.map(digits => "{digits}")),
+  ("--usage", ["{defaults.usage}"]),
+  ("--start", [defaults.start.name]),
+  ("--year", ["{defaults.year}"]),
+  ("--seasons", ["{defaults.seasons}"]),
+  ("--every", ["{defaults.interval}"]),
+  ("--rollover-rate", ["{defaults.rollover_rate}"]),
+  ("--swap-rate", ["{defaults.swap_rate}"]),
+  ("--stuck-rate", ["{defaults.stuck_rate}"]),
+]
+
+// The help's words for them, such as "(6 by default)" or "is 4, 5 and 6 by default".
+fn in_words(values: [Text]) -> Text {
+  last = values[values.size - 1]
+  if values.size == 1 { return "({last} by default)" }
+  "is {values[..values.size - 1].join(", ")} and {last} by default"
+}
+
+test "the help gives each option's default" with scenarios {
+  with_tool(() => {
+    help = run_command("--help").stdout
+    lines = help.lines().filter(line => line.contains("by default"))
+    expect lines.size == default_values.size
+    for at, (option, values) in default_values {
+      expect lines[at].trim().starts_with("{option} ")
+      expect lines[at].contains(in_words(values))
+    }
+  })
+}
+
+test "naming every default makes the same town as naming none" with scenarios {
+  options = default_values.flat_map(((option, values)) => values.map(value => "{option} {value}"))
+  with_tool(() => {
+    run_ok("named {options.join(" ")}")
+    run_ok("unnamed")
+    expect files_in("named") == files_in("unnamed")
+  })
+}
