@@ -93,6 +93,17 @@ test "--replace keeps a user's file that's named like a book" with scenarios {
   })
 }
 
+test "a file's name is only quoted in a message if it's very long" with scenarios {
+  long = "route-{"0".repeat(60)}.csv"
+  (name, shown) = each(("route-09.csv", "route-09.csv"), (long, "\"{long}\""))
+  with_tool(() => {
+    write_sample()
+    write_file("town/{name}", "mine")
+    check_refused("town", 1, "meterbooks: {shown} isn't from an earlier run")
+    check_refused("--score town/answer-key.csv town", 1, "meterbooks: {shown} isn't as a run")
+  })
+}
+
 test "--replace keeps a user's file that only has a map's or a book's first line" with scenarios {
   name = each("map.svg", "route-01.csv")
   ending = each("", "\n")

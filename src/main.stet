@@ -17,6 +17,7 @@ import writers/origin { Foreign }
 import writers/output { Occupied, Output }
 import ./defaults
 import ./generate { Plan }
+import ./messages { give_up, give_up_at, program }
 import ./score
 
 // Writes a made-up town's meter-reading books into FOLDER, with a map and an answer key.
@@ -76,7 +77,7 @@ fn Options.check_mode(self) {
   ]
   for (name, is_given) in making {
     if is_given and @score is not none {
-      fail cli.invalid("meterbooks", "{name} can't be used with --score, which makes no town")
+      fail cli.invalid(program, "{name} can't be used with --score, which makes no town")
     }
   }
 
@@ -86,7 +87,7 @@ fn Options.check_mode(self) {
     ("--max-false-alarms", @max_false_alarms is not none),
   ]
   for (name, is_given) in scoring {
-    if is_given and @score is none { fail cli.invalid("meterbooks", "{name} needs --score") }
+    if is_given and @score is none { fail cli.invalid(program, "{name} needs --score") }
   }
 }
 
@@ -110,7 +111,7 @@ fn Options.plan(self) -> Plan uses nothing {
   interval = @interval else defaults.interval
   for digits in widths {
     if not generate.is_wide_enough(digits, typical, interval) {
-      fail cli.invalid("meterbooks", too_narrow(digits, typical, interval))
+      fail cli.invalid(program, too_narrow(digits, typical, interval))
     }
   }
 
@@ -118,10 +119,10 @@ fn Options.plan(self) -> Plan uses nothing {
     @start else defaults.start,
     @year else defaults.year,
     @seasons else defaults.seasons,
-  ) else fail cli.invalid("meterbooks", "--year and --seasons go past the year 9999")
+  ) else fail cli.invalid(program, "--year and --seasons go past the year 9999")
   if span.month_count % interval != 0 {
     fail cli.invalid(
-      "meterbooks",
+      program,
       "the span's {span.month_count} months aren't a multiple of --every {interval}",
     )
   }
@@ -184,7 +185,7 @@ claim before Output.open(_, _) {
 }
 
 fn main() -> u8 {
-  options = cli.read<Options>("meterbooks") catch e { return cli.report(e) }
+  options = cli.read<Options>(program) catch e { return cli.report(e) }
   options.check_mode() catch e { return cli.report(e) }
   if options.score is some(findings) {
     demands = Limits { min_caught: options.min_caught, max_false_alarms: options.max_false_alarms }
@@ -195,20 +196,14 @@ fn main() -> u8 {
   town = generate.lay_out(plan)
   faults = generate.write_town(town, Output.open(options.folder.path(), options.replace)) catch e {
     return match e {
-      Occupied(occupied) => io.report(
-        1,
-        "meterbooks: the folder already has {occupied.name}: choose another, or pass --replace",
-      )
-      Foreign(foreign) => io.report(
-        1,
-        "meterbooks: {foreign.name} isn't from an earlier run: move it, or choose another folder",
-      )
-      Arrived(arrived) => io.report(
-        1,
-        "meterbooks: {arrived.name} appeared during the run: move it, or choose another folder",
-      )
-      Changed(changed) => io.report(1, "meterbooks: {changed}")
-      io.Error(reason) => io.report(1, "meterbooks: {reason}")
+      Occupied(occupied) =>
+        give_up("the folder already has {occupied.name}: choose another, or pass --replace")
+      Foreign(foreign) =>
+        give_up_at(foreign.name, "isn't from an earlier run: move it, or choose another folder")
+      Arrived(arrived) =>
+        give_up_at(arrived.name, "appeared during the run: move it, or choose another folder")
+      Changed(changed) => give_up("{changed}")
+      io.Error(reason) => give_up("{reason}")
     }
   }
 

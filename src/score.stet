@@ -9,6 +9,7 @@ import scoring/totals { Totals }
 import writers/held { Changed }
 import writers/origin { Foreign }
 import writers/report
+import ./messages { give_up, give_up_at }
 
 // Returns the exit code.
 pub fn run(folder: Path, findings_file: Path, as_list: Bool, demands: Limits) -> u8 {
@@ -16,12 +17,12 @@ pub fn run(folder: Path, findings_file: Path, as_list: Bool, demands: Limits) ->
 
   sheets = read_marked(folder, findings_file) catch e {
     return match e {
-      Unfinished(:no_key) => io.report(1, "meterbooks: the folder has no answer key")
-      Unfinished(:no_books) => io.report(1, "meterbooks: the folder has no books")
-      Foreign(foreign) => io.report(1, "meterbooks: {foreign.name} isn't as a run writes it")
-      Changed(changed) => io.report(1, "meterbooks: {changed}")
-      Malformed(malformed) => io.report(1, "meterbooks: {malformed}")
-      io.Error(reason) => io.report(1, "meterbooks: {reason}")
+      Unfinished(:no_key) => give_up("the folder has no answer key")
+      Unfinished(:no_books) => give_up("the folder has no books")
+      Foreign(foreign) => give_up_at(foreign.name, "isn't as a run writes it")
+      Changed(changed) => give_up("{changed}")
+      Malformed(malformed) => give_up("{malformed}")
+      io.Error(reason) => give_up("{reason}")
     }
   }
 
@@ -29,11 +30,11 @@ pub fn run(folder: Path, findings_file: Path, as_list: Bool, demands: Limits) ->
   io.with_stdout(add => {
     if as_list { report.list(sheets, add) } else { add(report.summary(score)) }
   }) catch e {
-    return io.report(1, "meterbooks: {e}")
+    return give_up("{e}")
   }
 
   failures = demands.failures(score)
-  for failure in failures { Log.line("meterbooks: {report.explain(failure, score)}") }
+  for failure in failures { messages.log(report.explain(failure, score)) }
   if failures.is_empty() { 0 } else { 3 }
 }
 
