@@ -22,6 +22,17 @@ summary=$("$PROGRAM" monthly --every 1)
 test "$summary" = "1,200 meters on 6 routes, each read 25 times: 49 rollovers, 141 swaps, 40 stuck meters"
 diff -r town monthly
 
+# The README's example gets the score that it shows.
+awk -F, 'BEGIN { print "meter,visit,kind" }
+  FNR > 1 && $5 > 0 && $7 < last { print $1 "," $5 ",rollover" }
+  FNR > 1 && $5 > 0 && $7 == last { print $1 "," $5 ",stuck" }
+  { last = $7 }' town/route-*.csv >findings.csv
+test "$("$PROGRAM" --score findings.csv town)" = "\
+rollover: caught 49, misnamed 0, late 0, missed 0, of 49
+swap: caught 0, misnamed 0, late 0, missed 141, of 141
+stuck: caught 40, misnamed 0, late 0, missed 0, of 40
+false alarms: 66 of 29627"
+
 # However the folder is spelled, it gets the same town and the same score.
 score=$("$PROGRAM" --score town/answer-key.csv town)
 for folder in new/. new/ new/./ new/./. new//. ./new/. "$PWD/new/."; do
