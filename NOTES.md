@@ -32,24 +32,16 @@ None.
 
 ## Other rules
 ### Making a town
-- A swapped reading is always above the previous reading, since any lower one could be a rollover. It
-  may be below the true one.
-- A book may step down on the visit after a swap that was too high, and the key has no row there.
+- A swapped reading may be below the true one, and its leading zeros can be swapped like any digit.
 - A stuck meter doesn't catch up. Its register stands still, and later counts on from where it
   stopped. What was used meanwhile is only in the answer key.
-- A stuck run is one fault, with one row in the key. The row's `true_consumption` adds up its visits,
-  so unlike one visit's it may be more than the register holds.
-- A meter that uses more over the span than its register holds rolls over, whatever the rollover
-  rate. Each such rollover is in the key like any other.
+- A stuck run's `true_consumption` may be more than the register holds, unlike one visit's.
 - The opening reading never has a fault.
 - The visits on both sides of a swap have no fault. A swap with no room moves to a later visit of its
   meter, or is dropped if there's none, so high swap rates fall short: at most every other reading.
   So does any rate on a register that rolls over every few visits: `--digits 2 --usage 24` gets half
   to three quarters of its swaps.
-- Leading zeros are digits, and can be swapped. A swap of the last two digits can be as small as 9
-  units, which a validator may be unable to tell from real usage.
 - A meter that's stuck for the whole span doesn't roll over, whatever the rate.
-- Changing the fault rates or register widths leaves the town and its true usage as they were.
 - Another `--every` gives each meter the same width, but draws its opening reading and faults anew.
 - Seasons are the northern hemisphere's, and begin in March, June, September and December. Most
   neighbourhoods peak in summer, and a few peak mildly in winter.
@@ -63,15 +55,10 @@ None.
 - `--usage` is at most 10^12.
 - Whether usage fits the registers goes by the options and not the seed. So some towns are refused
   that would have fitted, such as `--every 12 --usage 209` with 4 digits.
-- `--replace` removes answer-key.csv, map.svg and each route-NN.csv, and any hidden file that a
-  killed save left behind, and nothing else. The key is removed first and written last, so a folder
-  without one holds an unfinished run.
-- `--replace` clears the folder once the town is laid out, so a full disk, a kill or running out of
-  memory after that leaves neither run whole.
-- A file with one of those names counts as a run's if it has the first line that a run gives it, with
-  any line ending or byte-order mark, and more after that unless it's the key. So an edited book, or
-  your own readings under the books' header and such a name, are removed too. Anything else with such
-  a name makes the run exit with 1 before it changes the folder, even with `--replace`.
+- A file with one of a run's names counts as a run's if it has the first line that a run gives it,
+  with any line ending or byte-order mark, and more after that unless it's the key. So `--replace`
+  removes an edited book too, or your own readings under the books' header and such a name. Anything
+  else with such a name makes the run exit with 1 before it changes the folder, even with `--replace`.
 - If the folder is moved, or a link to it is repointed, while a run is waiting its turn, the run exits
   with 1 and says that the folder changed. So it does if the folder is removed. A run that has begun to
   write finishes in the moved folder.
@@ -91,19 +78,15 @@ None.
   or if a meter is in another book too. A reading has as many digits as its register.
 - The key's rows may be in any order. It's malformed if two faults share a visit, if a rollover or a
   swap covers several visits, or if a meter is on another route than its book's.
-- A key is also malformed if a row's `date` or `book_reading` isn't what the books have at its `visit`.
-  Leading zeros count, so 71 isn't 0071. Another town's key is still scored if it has no such row, and
-  accounts for every repeat and drop.
+- Leading zeros count when a key's `book_reading` is compared with the books, so 71 isn't 0071.
+- Another town's key is still scored if its rows match the books, and it accounts for every repeat
+  and drop.
 - A reading that the key doesn't account for is reported after anything else that's wrong with the
   books or the key, and before the findings are read. It's the first such in the book with the lowest
   route number.
 - A rollover or a stuck run in the key needn't show as a drop or a repeat in the books.
-- A lost book isn't noticed if no fault or finding is in it.
 - "line N" is the line that an editor shows. Blank lines count, even before the header, and a row with
   a quoted line break is named by the line that it starts on.
-- The visit after a swap counts among the sound visits.
 - `--min-caught` counts only the verdict `caught`, and doesn't round: 2 of 3 is under 67 percent.
-- Scoring waits for a run that's writing the folder, and a run waits until scoring has read the folder
-  and FINDINGS. So whatever writes FINDINGS into a pipe mustn't make a town in that folder.
 - Scoring exits with 1, and says that the folder changed, if FOLDER leads somewhere else when FINDINGS
   is opened, since FINDINGS may be named through it.
